@@ -1,0 +1,196 @@
+// Text with inline formatting, and how to cut it so that each piece stands by itself.
+part proofs/segment
+
+// A tag is a number here. What it looks like in a file is kept by whoever read the file.
+pub type Token =
+  | char(Char)
+  | open(Size)
+  | close(Size)
+  | placeholder(Size)  // something that isn't text, such as a picture or a footnote mark
+
+pub fn Token.is_tag(self) -> Bool { self is :open(_) | :close(_) }
+
+pub fn Token.is_space(self) -> Bool { self is :char(c) and c.is_space() }
+
+// One language's side of a paragraph or of a sentence pair.
+pub type Segment { pub readonly tokens: List<Token> }
+  claim is_balanced(@tokens)
+
+// A part of a segment. The whitespace around it is set apart, so that a sentence is the same
+// wherever it stood.
+pub data Piece { before: List<Token>, body: Segment, after: List<Token> }
+
+// The tags that are open after `tokens`, oldest first, or none if they close a tag that isn't open.
+// Tags may overlap, as TMX allows.
+pub spec fn open_after(start: [Size], tokens: [Token]) -> [Size]? {
+  last = tokens.last() else return start
+  open = try open_after(start, tokens[..tokens.size - 1])
+  match last {
+    :open(tag) => open + [tag]
+    :close(tag) => {
+      at = try open.find_last_where(other => other == tag)
+      open[..at] + open[at + 1..]
+    }
+    else => open
+  }
+}
+
+pub spec fn is_balanced(tokens: [Token]) -> Bool {
+  open_after([], tokens) is some(open) and open.size == 0
+}
+
+// Everything but the formatting.
+pub spec fn wording(tokens: [Token]) -> [Token] {
+  tokens.filter(token => token is :char(_) | :placeholder(_))
+}
+
+pub spec fn Piece.wording(self) -> [Token] { @before + wording(@body.tokens) + @after }
+
+pub spec fn Piece.has_only_space_outside(self) -> Bool {
+  @before.all(token => token.is_space()) and @after.all(token => token.is_space())
+}
+
+pub spec fn joined(pieces: [Piece]) -> [Token] {
+  last = pieces.last() else return []
+  joined(pieces[..pieces.size - 1]) + last.wording()
+}
+
+// Each placeholder and each character but whitespace, with the tags that are open around it.
+pub spec fn formatting(start: [Size], tokens: [Token]) -> [(Token, [Size]?)] {
+  last = tokens.last() else return []
+  earlier = tokens[..tokens.size - 1]
+  if last.is_tag() or last.is_space() { return formatting(start, earlier) }
+  formatting(start, earlier) + [(last, open_after(start, earlier))]
+}
+
+pub spec fn joined_formatting(pieces: [Piece]) -> [(Token, [Size]?)] {
+  last = pieces.last() else return []
+  joined_formatting(pieces[..pieces.size - 1]) + formatting([], last.body.tokens)
+}
+
+// Updates the open tags for each token. Returns false if one closes a tag that isn't open.
+fn follow_tags(edit open: List<Size>, tokens: [Token]) -> Bool {
+  claim result == (open_after(old open, tokens) is not none)
+  claim if result { open_after(old open, tokens) == open }
+
+  for index, token in tokens {
+    invariant open_after(old open, tokens[..index]) == open
+
+    match token {
+      :open(tag) => open.push(tag)
+      :close(tag) => {
+        at = open.find_last_where(other => other == tag) else return false
+        _ = open.remove(at)
+      }
+      else => {}
+    }
+  }
+
+  true
+}
+
+// Returns none if the tags aren't balanced.
+pub fn Segment.of(take tokens: List<Token>) -> Segment? {
+  claim (result is not none) == is_balanced(old tokens)
+  claim if result is some(segment) { segment.tokens == old tokens }
+
+  var open = List<Size>()
+  if follow_tags(edit open, tokens) and open.is_empty() { Segment { tokens } } else { none }
+}
+
+pub fn plain_text(tokens: [Token]) -> Text {
+  var text = ""
+  for token in tokens {
+    if token is :char(c) { text.push_char(c) }
+  }
+
+  text
+}
+
+// Whether a token has to be inside a piece's body. Other tags can be left out at a piece's edges,
+// since those that cover its text are carried in. An empty pair, such as a bookmark, covers none.
+fn is_content(tokens: [Token], at: Size) -> Bool {
+  match tokens[at] {
+    :char(c) => not c.is_space()
+    :placeholder(_) => true
+    :open(tag) => tokens.get(at + 1) == :close(tag)
+    :close(tag) => tokens.get(at - 1) == :open(tag)
+  }
+}
+
+// Where the content starts and ends.
+fn content_range(tokens: [Token]) -> (Size, Size) {
+  claim result.0 <= result.1 <= tokens.size
+  claim every token in tokens[..result.0] { token.is_tag() or token.is_space() }
+  claim every token in tokens[result.1..] { token.is_tag() or token.is_space() }
+
+  var start: Size = 0, end: Size = tokens.size
+  while start < end and not is_content(tokens, start) { start += 1 }
+  while start < end and not is_content(tokens, end - 1) { end -= 1 }
+  (start, end)
+}
+
+fn without_tags(tokens: [Token]) -> List<Token> {
+  claim result == wording(tokens)
+
+  tokens.filter(token => token is :char(_) | :placeholder(_))
+}
+
+// Makes the next tokens of a segment stand by themselves. `open` holds the tags that are open on
+// the way in, which are opened again, and then those that are open on the way out, which are
+// closed.
+fn carry_tags(edit open: List<Size>, tokens: [Token]) -> Segment {
+  proved require open_after(open, tokens) is not none
+  claim open_after(old open, tokens) == open
+  claim wording(result.tokens) == wording(tokens)
+  claim formatting([], result.tokens) == formatting(old open, tokens)
+
+  opening = open.map(tag => Token.open(tag))
+  _ = follow_tags(edit open, tokens)
+  closing = open.reversed().map(tag => Token.close(tag))
+  proof carried(old open, open, opening, tokens, closing)
+  Segment { tokens: opening + tokens + closing }
+}
+
+fn next_piece(edit open: List<Size>, tokens: [Token]) -> Piece {
+  proved require open_after(open, tokens) is not none
+  claim open_after(old open, tokens) == open
+  claim result.wording() == wording(tokens)
+  claim formatting([], result.body.tokens) == formatting(old open, tokens)
+  claim result.has_only_space_outside()
+
+  (start, end) = content_range(tokens)
+  proof split_at(open, tokens, end)
+  proof split_at(open, tokens[..end], start)
+  proof blank_has_no_formatting(open, tokens[..start])
+  _ = follow_tags(edit open, tokens[..start])
+  body = carry_tags(edit open, tokens[start..end])
+  proof blank_has_no_formatting(open, tokens[end..])
+  _ = follow_tags(edit open, tokens[end..])
+  Piece { before: without_tags(tokens[..start]), body, after: without_tags(tokens[end..]) }
+}
+
+// Cuts the segment before each of these tokens, whose positions have to be in order.
+pub fn Segment.cut(self, cuts: [Size]) -> List<Piece> {
+  claim result.size == cuts.size + 1
+  claim joined(result) == wording(@tokens)
+  claim joined_formatting(result) == formatting([], @tokens)
+  claim every piece in result { piece.has_only_space_outside() }
+
+  var pieces = List<Piece>(), open = List<Size>(), start: Size = 0
+  for end in cuts {
+    invariant start <= @tokens.size and open_after([], @tokens[..start]) == open
+    invariant joined(pieces) == wording(@tokens[..start])
+    invariant joined_formatting(pieces) == formatting([], @tokens[..start])
+
+    stretch = @tokens[start..end]
+    proof split_at([], @tokens, end)
+    proof split_at([], @tokens[..end], start)
+    pieces.push(next_piece(edit open, stretch))
+    start = end
+  }
+
+  proof split_at([], @tokens, start)
+  pieces.push(next_piece(edit open, @tokens[start..]))
+  pieces
+}
