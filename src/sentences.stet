@@ -1,0 +1,103 @@
+// Finds where a paragraph's sentences end.
+import unicode
+import ./abbreviations { Abbreviations }
+import ./segment { Token }
+import ./words { Word }
+
+// A stop in Chinese or Japanese needs no space after it.
+type Stop = spaced | unspaced
+
+table stop_of(text: Str) -> Stop? {
+  "." or "!" or "?" or "…" or "؟" or "۔" or "।" or "։" or "።" => :spaced
+  "。" or "！" or "？" => :unspaced
+  else                 => none
+}
+
+// Returns the position of the first word of each sentence but the first.
+pub fn later_starts(words: [Word], abbreviations: Abbreviations) -> List<Size> {
+  var starts = List<Size>(), has_letters = false, at: Size = 0
+  while at < words.size {
+    // The number of a list item isn't a sentence.
+    if words[at].kind == :letters { has_letters = true }
+    stop = stop_of(words[at].text)
+    if stop is none or not has_letters or is_abbreviated(words, at, abbreviations) {
+      at += 1
+      continue
+    }
+
+    next = skip_trailing(words, at, stop == :unspaced)
+    if (stop == :unspaced or is_parted(words, next)) and can_start(words[next..]) {
+      starts.push(next)
+      has_letters = false
+    }
+
+    at = next
+  }
+
+  starts
+}
+
+fn is_abbreviated(words: [Word], stop: Size, abbreviations: Abbreviations) -> Bool {
+  words[stop].text == "." and (abbreviations.covers(words, stop) or is_initial(words, stop - 1))
+}
+
+// A capital that stands alone, as in "J. S. Bach" or "U.S.", but not the one in "20 °C" or "4K".
+fn is_initial(words: [Word], at: Int) -> Bool {
+  word = words.get(at) else return false
+  if word.text.char_count() != 1 or not word.has_capital() { return false }
+  before = words.get(at - 1) else return true
+  word.follows_space or not (before.kind == :digits or before.text == "°")
+}
+
+// Returns the position after a stop and all that hangs on it: more stops, closing quotes and
+// brackets, and footnote marks.
+fn skip_trailing(words: [Word], stop: Size, is_unspaced: Bool) -> Size {
+  var at = stop + 1
+  while at < words.size and is_trailing(words, at, is_unspaced) { at += 1 }
+  at
+}
+
+fn is_trailing(words: [Word], at: Size, is_unspaced: Bool) -> Bool {
+  word = words[at]
+  if stop_of(word.text) is not none { return not word.follows_space or is_parted(words, at + 1) }
+
+  // French has a space before its closing quote. In German the same mark opens, and touches a word.
+  if word.follows_space { return word.text is "»" | "›" and is_parted(words, at + 1) }
+  c = word.first_char() else return word.kind == :placeholder
+  match unicode.category(c) {
+    :close_punctuation | :final_punctuation | :other_number => true
+    :initial_punctuation => not is_unspaced and words[at - 1].kind != :placeholder
+    else => c is '"' | '\'' | '*' and words[at - 1].kind != :placeholder
+  }
+}
+
+// Whether there's a gap before this position. A placeholder counts, since it may be a line break.
+fn is_parted(words: [Word], at: Size) -> Bool {
+  at >= words.size or words[at].follows_space or words[at - 1].kind == :placeholder
+}
+
+// Whether these words could begin a sentence.
+fn can_start(words: [Word]) -> Bool {
+  for word in words {
+    match word.kind {
+      :letters => return word.has_capital() or not starts_in_lower_case(word)
+      :digits => return true
+      :punctuation => if word.text is "," | ";" | ":" | "،" | "，" | "、" { return false }
+      :placeholder => {}
+    }
+
+    // Leave it to that stop to end the sentence.
+    if stop_of(word.text) is not none { return false }
+  }
+
+  false
+}
+
+fn starts_in_lower_case(word: Word) -> Bool { word.first_char() is some(c) and unicode.is_lower(c) }
+
+// Returns the position among the tokens at which to cut before this word. That's in the whitespace
+// if there is any, so that a bookmark or a direction mark stays with the word that it touches.
+pub fn cut_before(tokens: [Token], words: [Word], start: Size) -> Size {
+  from = words[start - 1].end
+  from + (tokens[from..words[start].start].find_where(token => token.is_space()) else 0)
+}

@@ -1,0 +1,60 @@
+// Reads a segment as words, numbers and punctuation, looking through its formatting tags.
+import unicode
+import ./segment { Token }
+
+pub type Kind = letters | digits | punctuation | placeholder
+
+// `start` and `end` are positions among the segment's tokens.
+pub data Word { kind: Kind, text: Text, start: Size, end: Size, follows_space: Bool }
+
+fn kind_of(c: Char) -> Kind {
+  match unicode.category(c) {
+    :uppercase_letter | :lowercase_letter | :titlecase_letter | :modifier_letter | :other_letter
+      | :nonspacing_mark | :spacing_mark | :enclosing_mark => :letters
+    :decimal_number => :digits
+    else => :punctuation
+  }
+}
+
+// A run of letters or of digits is one word, and so is each other character.
+pub fn words_of(tokens: [Token]) -> List<Word> {
+  var words = List<Word>(), follows_space = false
+  for start, token in tokens {
+    end = start + 1
+    match token {
+      :open(_) | :close(_) => continue
+      :placeholder(_) =>
+        words.push(Word { kind: :placeholder, text: "", start, end, follows_space })
+      :char(c) if c.is_space() => {}
+      // Soft hyphens and direction marks can't be seen, so they don't part a word.
+      :char(c) if unicode.category(c) == :format => continue
+      :char(c) => {
+        kind = kind_of(c)
+        if kind == :punctuation or follows_space or words.last()?.kind != kind {
+          words.push(Word { kind, text: "", start, end, follows_space })
+        }
+
+        edit word = words[words.size - 1]
+        word.text.push_char(c)
+        word.end = end
+      }
+    }
+
+    follows_space = token.is_space()
+  }
+
+  words
+}
+
+pub fn Word.has_capital(self) -> Bool {
+  for c in @text.chars {
+    if unicode.is_upper(c) { return true }
+  }
+
+  false
+}
+
+pub fn Word.first_char(self) -> Char? {
+  var rest: Str = @text
+  rest.next_char()
+}
