@@ -1,0 +1,28 @@
+import ./notation { tokens_of }
+import ./words { words_of }
+
+fn anchors(text: Str) -> Set<Anchor> {
+  tokens = tokens_of(text)
+  Sentence.of(tokens, words_of(tokens), tag => "t{tag}").anchors
+}
+
+test "a number is the same however it's spelled" {
+  expect anchors(each("1,200.50", "1.200,50", "1\u{202f}200,50", "1'200.50", "1200.50", "١٢٠٠٫٥٠"))
+    == Set.of([Anchor.number("1200"), :number("50")])
+  expect anchors("on 03/12/2020") == anchors("am 12.3.2020")
+  expect anchors("1, 200") == anchors("1 and 200")
+  expect anchors("in 2020 300 came") == anchors("2020 kamen 300")
+}
+
+test "a name is the same whatever its accents" {
+  expect anchors("In Zürich, the EU") == Set.of([Anchor.name("zurich"), :name("eu")])
+}
+
+test "tags and placeholders are anchors" {
+  expect anchors("<1>a</1><2/>") == Set.of([Anchor.tag("t1"), :tag("t2")])
+}
+
+test "length ignores tags and extra whitespace, and weighs dense scripts" {
+  expect length_of(tokens_of("<1>ab</1>\n   c<2/>")) == 4
+  expect length_of(tokens_of("雨だ")) == 5
+}
