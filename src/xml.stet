@@ -1,0 +1,250 @@
+// As much of XML as a translation memory needs. A document type is skipped, so no entity that it
+// declares is ever expanded or fetched.
+import scan
+
+pub type Attributes = Map<Text, Text>
+
+// `offset` is where it starts in the text that it was read from.
+pub data Element { name: Text, attributes: Attributes, children: List<Node> = [], offset: Size = 0 }
+
+pub type Node = text(Text) | element(Element)
+
+// An element whose children are still to be read. `is_empty` means that it was written as <a/>.
+pub data Start { element: Element, is_empty: Bool }
+
+// Reads the outer elements a child at a time, so that a large file never becomes one tree.
+pub type Reader { input: scan.Scanner }
+
+const spaces = ascii_set(" \t\n")
+const name_ends = ascii_set(" \t\n<>/=&\"'!?;,()[]")
+const text_ends = ascii_set("<&")
+const value_ends = ascii_set("<&\"'\t\n")
+
+fn is_allowed(c: Char) -> Bool {
+  (c >= ' ' or c is '\t' | '\n' | '\r') and c is not '\u{fffe}' | '\u{ffff}'
+}
+
+// The text has to have LF for its line endings.
+pub fn Reader.new(text: Str) -> Reader {
+  input = scan.new(text)
+  var offset: Size = 0
+  for c in text.chars {
+    if not is_allowed(c) {
+      fail input.error_at(offset, "XML doesn't allow this character")
+    }
+
+    offset += c.utf8_size()
+  }
+
+  Reader { input }
+}
+
+pub fn Reader.error_at(self, element: Element, message: Str) -> scan.ParseError {
+  @input.error_at(element.offset, message)
+}
+
+pub fn Reader.read_root(edit self) -> Start {
+  @skip_blank()
+  if @input.eat("<!DOCTYPE") {
+    _ = @input.eat_until_one_of(ascii_set("[>"))
+    if @input.eat("[") { _ = @read_through("]") }
+    _ = @read_through(">")
+    @skip_blank()
+  }
+
+  @read_start()
+}
+
+pub fn Reader.expect_end(edit self) {
+  @skip_blank()
+  if not @input.is_at_end() { fail @input.error("expected the end of the file") }
+}
+
+// For an element that holds only other elements. Returns none at its end.
+pub fn Reader.next_child(edit self, parent: Start) -> Start? {
+  if parent.is_empty { return none }
+  @skip_blank()
+  if @read_end(parent.element) { none } else { @read_start() }
+}
+
+// Reads the rest of an element.
+pub fn Reader.finish(edit self, take start: Start) -> Element {
+  max_depth 200
+
+  var element = take start.element, text = ""
+  if start.is_empty { return element }
+  while not @read_end(element) {
+    if @input.eat("<![CDATA[") {
+      text.add(@read_through("]]>"))
+    } else if @input.eat("&") {
+      text.push_char(@read_reference())
+    } else if @input.peek_byte() != '<' {
+      text.add(@input.eat_until_one_of(text_ends))
+    } else if not @skip_comment() {
+      if not text.is_empty() { element.children.push(:text(replace(edit text, ""))) }
+      child = @read_start()
+      element.children.push(:element(@finish(child)))
+    }
+  }
+
+  if not text.is_empty() { element.children.push(:text(text)) }
+  element
+}
+
+fn Reader.read_through(edit self, end: Str) -> Text {
+  text = @input.eat_until_text(end)
+  if not @input.eat(end) { fail @input.error("expected {end}") }
+  text
+}
+
+// Also skips a processing instruction, such as the XML declaration.
+fn Reader.skip_comment(edit self) -> Bool {
+  end = if @input.eat("<!--") { "-->" } else if @input.eat("<?") { "?>" } else { return false }
+  _ = @read_through(end)
+  true
+}
+
+fn Reader.skip_blank(edit self) {
+  @input.skip_while(spaces)
+  while @skip_comment() { @input.skip_while(spaces) }
+}
+
+fn Reader.read_name(edit self) -> Text {
+  name = @input.eat_until_one_of(name_ends)
+  if not is_name(name) { fail @input.error("expected a name") }
+  name
+}
+
+fn is_name(name: Str) -> Bool {
+  name.get(0) is some(first)
+    and first is not '0'..='9' | '-' | '.'
+    and name.bytes.all(
+      b => b is 'a'..='z' | 'A'..='Z' | '0'..='9' | '_' | ':' | '-' | '.' | 128..=255
+    )
+}
+
+fn Reader.read_start(edit self) -> Start {
+  offset = @input.offset()
+  if not @input.eat("<") { fail @input.error("expected an element") }
+  var element = Element { name: @read_name(), attributes: Map(), offset }
+  loop {
+    if @input.eat_token("/>") { return Start { element, is_empty: true } }
+    if @input.eat_token(">") { return Start { element, is_empty: false } }
+    name = @read_name()
+    if element.attributes.has(name) { fail @input.error("the attribute {name} is given twice") }
+    @input.expect_token("=")
+    @input.skip_while(spaces)
+    element.attributes[name] = @read_value()
+  }
+}
+
+// Reads the element's end tag, if an end tag comes next.
+fn Reader.read_end(edit self, element: Element) -> Bool {
+  if @input.is_at_end() { fail @error_at(element, "<{element.name}> is never closed") }
+  offset = @input.offset()
+  if not @input.eat("</") { return false }
+  if @read_name() != element.name { fail @input.error_at(offset, "expected </{element.name}>") }
+  @input.expect_token(">")
+  true
+}
+
+fn Reader.read_value(edit self) -> Text {
+  quote = @input.next()
+  if quote is not some('"' | '\'') { fail @input.error("expected a value in quotes") }
+  var value = ""
+  loop {
+    value.add(@input.eat_until_one_of(value_ends))
+    match @input.next() {
+      none | some('<') => fail @input.error("expected a closing quote")
+      some(c) if c == quote => return value
+      some('&') => value.push_char(@read_reference())
+      some('\t' | '\n') => value.push(' ')
+      some(c) => value.push_char(c)
+    }
+  }
+}
+
+// Reads what follows an &.
+fn Reader.read_reference(edit self) -> Char {
+  offset = @input.offset()
+  found = referenced(@input.eat_until_one_of(name_ends))
+  if found is some(c) and is_allowed(c) and @input.eat(";") { return c }
+  fail @input.error_at(offset, "expected an entity or a character that XML allows")
+}
+
+fn referenced(name: Str) -> Char? {
+  match name {
+    "lt" => '<'
+    "gt" => '>'
+    "amp" => '&'
+    "quot" => '"'
+    "apos" => '\''
+    else => {
+      digits = try name.strip_prefix("#")
+      code = if digits.strip_prefix("x") is some(hex) {
+        hex.parse_digits(16)
+      } else {
+        digits.parse_digits(10)
+      }
+
+      Char.of(try u32.of(try code))
+    }
+  }
+}
+
+pub fn Element.with_text(name: Str, take attributes: Attributes, text: Str) -> Element {
+  Element { name, attributes, children: [:text(text)] }
+}
+
+// The text that's directly inside it.
+pub fn Element.text(self) -> Text {
+  var all = ""
+  for child in @children {
+    if child is :text(text) { all.add(text) }
+  }
+
+  all
+}
+
+pub fn Element.source(self) -> Text {
+  var out = ""
+  add_element(edit out, @name, @attributes, @children)
+  out
+}
+
+pub fn add_element(edit out: Text, name: Str, attributes: Attributes, children: [Node]) {
+  add_start(edit out, name, attributes)
+  for child in children {
+    match child {
+      :text(text) => for c in text.chars { add_char(edit out, c) }
+      :element(inner) => add_element(edit out, inner.name, inner.attributes, inner.children)
+    }
+  }
+
+  out.add("</{name}>")
+}
+
+pub fn add_start(edit out: Text, name: Str, attributes: Attributes) {
+  out.add("<{name}")
+  for key, value in attributes {
+    out.add(" {key}=\"")
+    for c in value.chars {
+      if c is '"' | '\t' | '\n' { out.add("&#{Int(c)};") } else { add_char(edit out, c) }
+    }
+
+    out.push('"')
+  }
+
+  out.push('>')
+}
+
+// Only a name from the command line can have a character that XML doesn't allow.
+pub fn add_char(edit out: Text, c: Char) {
+  match c {
+    '<' => out.add("&lt;")
+    '>' => out.add("&gt;")
+    '&' => out.add("&amp;")
+    '\r' => out.add("&#13;")  // A reader would turn a bare one into LF.
+    else => out.push_char(if is_allowed(c) { c } else { '\u{fffd}' })
+  }
+}
