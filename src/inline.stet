@@ -1,0 +1,135 @@
+// Converts between the inline elements of a TMX <seg> and a segment's tags.
+import ./segment { Segment, Token }
+import ./xml { Element, Node }
+
+pub type Tag =
+  | paired(begin: Element, end: Element)  // <bpt> and <ept>
+  | around(Element)                       // <hi>, without its children
+  | alone(Element)                        // <ph>, <it> and <ut>
+
+// The segment's tokens refer to `tags` by position.
+pub data Formatted { segment: Segment, tags: List<Tag> }
+
+// A <bpt> that hasn't met its <ept>, and where its token is.
+type Waiting { begin: Element, tag: Size, at: Size }
+
+type Builder { tokens: List<Token> = [], tags: List<Tag> = [], waiting: List<Waiting> = [] }
+
+pub fn read_segment(seg: Element) -> Formatted {
+  var builder = Builder {}
+  builder.add_nodes(seg.children)
+  segment = Segment.of(take builder.tokens) else panic("only tags with a partner open and close")
+  Formatted { segment, tags: take builder.tags }
+}
+
+fn Builder.add_nodes(edit self, nodes: [Node]) {
+  for node in nodes {
+    match node {
+      :text(text) => for c in text.chars { @tokens.push(:char(c)) }
+      :element(element) => @add_element(element)
+    }
+  }
+}
+
+fn Builder.add_element(edit self, element: Element) {
+  tag = @tags.size
+  if element.name == "bpt" {
+    // It counts as isolated until its partner turns up.
+    @waiting.push(Waiting { begin: element, tag, at: @tokens.size })
+    @add_alone(isolated(element, "begin"))
+  } else if element.name == "ept" {
+    @add_end(element)
+  } else if element.name is "ph" | "it" | "ut" or element.children.is_empty() {
+    @add_alone(element)
+  } else {
+    @tags.push(:around(Element { name: element.name, attributes: element.attributes }))
+    @tokens.push(:open(tag))
+    @add_nodes(element.children)
+    @tokens.push(:close(tag))
+  }
+}
+
+fn Builder.add_end(edit self, end: Element) {
+  id = end.attributes.get("i")
+  found = @waiting.find_last_where(waiting => waiting.begin.attributes.get("i") == id)
+    else return @add_alone(isolated(end, "end"))
+  partner = @waiting.remove(found)
+  @tags[partner.tag] = :paired(partner.begin, end)
+  @tokens[partner.at] = :open(partner.tag)
+  @tokens.push(:close(partner.tag))
+}
+
+fn Builder.add_alone(edit self, take element: Element) {
+  @tokens.push(:placeholder(@tags.size))
+  @tags.push(:alone(element))
+}
+
+fn isolated(element: Element, position: Str) -> Element {
+  var attributes = element.attributes.filter((name, _) => name != "i")
+  attributes["pos"] = position
+  Element { name: "it", attributes, children: element.children }
+}
+
+// Whether some formatting starts or ends with no known partner, so that it can't be carried.
+pub fn Formatted.has_unpaired_tag(self) -> Bool {
+  @tags.any(tag => tag is :alone(element) and element.name is "it" | "ut")
+}
+
+// What a tag shares with its counterpart in the other language: TMX's x, or else its code.
+pub fn Tag.key(self) -> Text {
+  match self {
+    :paired(element, _) | :around(element) | :alone(element) => {
+      if element.attributes.get("x") is some(link) { return "x {link}" }
+      "{element.name} {element.attributes.get("type") else ""} {element.text()}"
+    }
+  }
+}
+
+// Numbers the tags of one pair from 1, so that a pair is the same wherever in a paragraph it stood.
+// An i joins a <bpt> to its <ept> within a language, and an x joins tags across languages.
+pub type PairWriter { ids: Map<(Size, Text), Int> = Map(), links: Map<Text, Int> = Map() }
+
+pub fn PairWriter.new() -> PairWriter { PairWriter {} }
+
+// Returns what goes inside one language's <seg>.
+pub fn PairWriter.write(edit self, segment: Segment, tags: [Tag]) -> Text {
+  @ids.clear()
+  var out = ""
+  for token in segment.tokens {
+    match token {
+      :char(c) => xml.add_char(edit out, c)
+      :open(tag) | :placeholder(tag) => match tags[tag] {
+        :paired(element, _) | :alone(element) => out.add(@renumbered(element, tag).source())
+        :around(element) =>
+          xml.add_start(edit out, element.name, @renumbered(element, tag).attributes)
+      }
+      :close(tag) => match tags[tag] {
+        :paired(_, end) => out.add(@renumbered(end, tag).source())
+        :around(element) => out.add("</{element.name}>")
+        :alone(_) => panic("a placeholder is never closed")
+      }
+    }
+  }
+
+  out
+}
+
+// A tag's code may hold a <sub> with tags of its own, which share the segment's numbers.
+fn PairWriter.renumbered(edit self, take element: Element, tag: Size) -> Element {
+  if element.name is "bpt" | "ept" {
+    next = @ids.size + 1
+    id = @ids.get_or_insert((tag, element.attributes.get("i") else ""), next)
+    element.attributes["i"] = "{id}"
+  }
+
+  if edit element.attributes.get("x") is some(link) {
+    next = @links.size + 1
+    link = "{@links.get_or_insert(link, next)}"
+  }
+
+  for edit child in element.children {
+    if edit child is :element(inner) { inner = @renumbered(inner, tag) }
+  }
+
+  element
+}
