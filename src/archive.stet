@@ -1,0 +1,189 @@
+// Reads an archive, which is a TMX file that has a paragraph in each <tu>.
+import scan
+import unicode
+import ./inline { Formatted }
+import ./xml { Attributes, Element }
+
+// What the archive says about a paragraph or one of its languages, to be passed on to the pieces.
+// `details` holds its <prop> and <note> elements, as XML.
+pub data Metadata { attributes: Attributes, details: List<Text> }
+
+// One language of a paragraph. `language` is in lower case.
+pub data Side { language: Text, text: Formatted, metadata: Metadata }
+
+// The source comes first.
+pub type Sides = List<Side> where it.size > 0
+
+pub data Paragraph {
+  number: Int,  // counted from 1 in its file
+  line: Int,
+  id: Text?,
+  client: Text?,
+  metadata: Metadata,
+  sides: Sides,
+}
+
+// The type of the property that says where a pair came from.
+pub const occurrence_property = "x-occurrence"
+
+// How to tell whose a paragraph is. `properties` are the types of <prop> that name a client.
+pub data ClientRule { properties: List<Text> = ["x-client", "client"], fallback: Text? = none }
+
+// What a paragraph takes from its file unless it says otherwise.
+type Defaults { source_language: Text?, clients: Set<Text>, attributes: Attributes }
+
+// Decodes UTF-8, or UTF-16 with a byte-order mark, and turns line endings into LF as XML requires.
+// Returns none rather than replace a character.
+pub fn decode(bytes: [u8]) -> Text? {
+  text: Text = match bytes {
+    [0xff, 0xfe, ..] => try from_utf16(bytes, pair => pair.le16(0))
+    [0xfe, 0xff, ..] => try from_utf16(bytes, pair => pair.be16(0))
+    else => try bytes.utf8()
+  }
+
+  text.trim_prefix("\u{feff}").replace("\r\n", "\n").replace("\r", "\n")
+}
+
+fn from_utf16(bytes: [u8], unit_of: fn([u8]) -> u16?) -> Text? {
+  var units = List<u16>()
+  for pair in bytes.chunks(2) { units.push(try unit_of(pair)) }
+  text = Text.from_utf16(units)
+  if text.to_utf16() == units { text } else { none }
+}
+
+pub fn each_paragraph<E>(text: Str, rule: ClientRule, visit: fn(Paragraph) fails E) {
+  var reader = xml.Reader.new(text)
+  root = reader.read_root()
+  if root.element.name != "tmx" { fail reader.error_at(root.element, "expected <tmx>") }
+  lines = scan.LineIndex.new(text)
+  var header = Element { name: "header", attributes: Map() }, number = 0
+  while reader.next_child(root) is some(section) {
+    if section.element.name == "header" {
+      header = reader.finish(section)
+      continue
+    }
+
+    if section.element.name != "body" { fail reader.error_at(section.element, "expected <body>") }
+    defaults = defaults_of(root.element, header, rule)
+    while reader.next_child(section) is some(start) {
+      number += 1
+      unit = reader.finish(start)
+      visit(read_paragraph(reader, unit, defaults, rule, number, lines.line_at(unit.offset)))
+    }
+  }
+
+  reader.expect_end()
+}
+
+fn defaults_of(root: Element, header: Element, rule: ClientRule) -> Defaults {
+  var attributes = root.attributes.filter((name, _) => name.starts_with("xmlns:"))
+  if header.attributes.get("datatype") is some(datatype) { attributes["datatype"] = datatype }
+  var clients = rule.clients_in(header)
+  if clients.is_empty() and rule.fallback is some(client) { clients.add(client) }
+  Defaults { source_language: header.attributes.get("srclang"), clients, attributes }
+}
+
+fn read_paragraph(
+  reader: xml.Reader,
+  unit: Element,
+  defaults: Defaults,
+  rule: ClientRule,
+  number: Int,
+  line: Int,
+) -> Paragraph {
+  if unit.name != "tu" { fail reader.error_at(unit, "expected <tu>") }
+
+  // A paragraph that names several clients doesn't belong to any one of them.
+  own_clients = rule.clients_in(unit)
+  clients = if own_clients.is_empty() { defaults.clients.keys() } else { own_clients.keys() }
+  client: Text? = if clients.size == 1 { clients[0] } else { none }
+
+  var sides = List<Side>(), details = List<Text>()
+  for child in elements_in(reader, unit) {
+    if child.name == "tuv" {
+      sides.push(read_side(reader, child))
+    } else if not is_property(child, occurrence_property)
+        and not (client is not none and rule.names_client(child)) {
+      details.push(child.source())
+    }
+  }
+
+  if sides.is_empty() { fail reader.error_at(unit, "a <tu> needs a <tuv>") }
+  if (unit.attributes.get("srclang") else defaults.source_language) is some(language) {
+    sides.swap(0, source_among(sides, language_key(language)))
+  }
+
+  var attributes = copy defaults.attributes
+  for name, value in unit.attributes {
+    if name is not "tuid" | "segtype" | "srclang" { attributes[name] = value }
+  }
+
+  id: Text? = unit.attributes.get("tuid")
+  Paragraph { number, line, id, client, metadata: Metadata { attributes, details }, sides }
+}
+
+fn read_side(reader: xml.Reader, variant: Element) -> Side {
+  // TMX 1.1 has lang.
+  language = (variant.attributes.get("xml:lang") else variant.attributes.get("lang"))
+    else fail reader.error_at(variant, "a <tuv> needs an xml:lang")
+  var attributes = variant.attributes.filter((name, _) => name != "lang")
+  attributes["xml:lang"] = language
+
+  children = elements_in(reader, variant)
+  [seg] = children.filter(child => child.name == "seg")
+    else fail reader.error_at(variant, "a <tuv> needs one <seg>")
+  details = children.filter(child => child.name != "seg").map(child => child.source())
+  Side {
+    language: language_key(language),
+    text: inline.read_segment(seg),
+    metadata: Metadata { attributes, details },
+  }
+}
+
+// Text between the elements would be lost, so it's refused.
+fn elements_in(reader: xml.Reader, parent: Element) -> List<read Element> {
+  var elements = List<read Element>()
+  for child in parent.children {
+    match child {
+      :element(element) => elements.push(element)
+      :text(text) => if not text.is_blank() {
+        fail reader.error_at(parent, "<{parent.name}> has text outside a <seg>")
+      }
+    }
+  }
+
+  elements
+}
+
+pub fn language_key(language: Str) -> Text { language.lower_ascii().replace("_", "-") }
+
+// Gives "de" for "de-ch".
+pub fn without_region(language: Str) -> Str { language.cut('-').0 }
+
+fn source_among(sides: [Side], language: Str) -> Size {
+  sides.find_where(side => side.language == language)
+    else sides.find_where(side => without_region(side.language) == without_region(language))
+    else 0
+}
+
+fn is_property(element: Element, kind: Str) -> Bool {
+  element.name == "prop"
+    and element.attributes.get("type") is some(found)
+    and unicode.equals_no_case(found, kind)
+}
+
+fn ClientRule.names_client(self, element: Element) -> Bool {
+  @properties.any(kind => is_property(element, kind))
+}
+
+fn ClientRule.clients_in(self, parent: Element) -> Set<Text> {
+  var clients = Set<Text>()
+  for child in parent.children {
+    if child is :element(element) and @names_client(element) {
+      text = element.text()
+      if not unicode.trim(text).is_empty() { clients.add(unicode.trim(text)) }
+    }
+  }
+
+  clients
+}
