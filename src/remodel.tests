@@ -1,0 +1,88 @@
+import csv
+import ./samples { archive_of, unit }
+
+fn remodeled(units: [Text]) -> Outcome {
+  var survey = Survey.new(), outcome = Outcome.new()
+  archive.each_paragraph(
+    archive_of(units),
+    archive.ClientRule {},
+    paragraph => survey.add(paragraph),
+  )
+  abbreviations = Map.of(survey.languages().keys(), language => (language, Abbreviations.new()))
+  aligner = Aligner { survey, abbreviations }
+  archive.each_paragraph(archive_of(units), archive.ClientRule {}, paragraph => {
+    outcome.add("a.tmx", paragraph, aligner)
+  })
+
+  outcome
+}
+
+fn listed(memory: Memory) -> List<Text> {
+  memory.entries.entry_list().map(entry => {
+    kind = if entry.key.pair.is_whole { "whole" } else { "sentence" }
+    "{kind} x{entry.value.size}: {entry.key.pair.halves.map(half => half.content).join(" = ")}"
+  })
+}
+
+test "each pair knows its neighbors and the whitespace around it" {
+  outcome = remodeled([unit("Acme", " Hello.  Goodbye.", "Hallo.\nLeb wohl. ")])
+  [first, second] = outcome.memory.entries.values().map(all => all[0].place) else panic("two pairs")
+  expect first == Place {
+    file: "a.tmx",
+    paragraph: 1,
+    id: none,
+    piece: 1,
+    pieces: 2,
+    previous: none,
+    next: "Goodbye.",
+    space_before: [" ", ""],
+    space_after: ["", ""],
+  }
+
+  expect second == Place {
+    ..first,
+    piece: 2,
+    previous: "Hello.",
+    next: none,
+    space_before: ["  ", "\n"],
+    space_after: ["", " "],
+  }
+}
+
+test "a sentence is combined whatever numbers its tags had" {
+  outcome = remodeled([
+    unit(
+      "Acme",
+      `<hi x="1">Stop.</hi> <hi x="2">Go.</hi>`,
+      `<hi x="1">Halt.</hi> <hi x="2">Los.</hi>`,
+    ),
+    unit("Acme", `<hi x="1">Go.</hi>`, `<hi x="1">Los.</hi>`),
+    unit("Acme", "Go.", "Los."),
+  ])
+  expect listed(outcome.memory) == [
+    `sentence x1: <hi x="1">Stop.</hi> = <hi x="1">Halt.</hi>`,
+    `sentence x2: <hi x="1">Go.</hi> = <hi x="1">Los.</hi>`,
+    "sentence x1: Go. = Los.",
+  ]
+}
+
+test "a paragraph that stays whole is kept as it was, and reported each time" {
+  outcome = remodeled([
+    unit("Acme", " Pay 30. ", "Zahle 60."),
+    unit("Acme", " Pay 30. ", "Zahle 60."),
+    unit("", `<bpt i="1">b</bpt>One. Two.`, "Eins. Zwei."),
+    "<tu tuid='p4'><tuv lang='en'><seg>=Alone.</seg></tuv></tu>",
+  ])
+  expect listed(outcome.memory) == [
+    "whole x2:  Pay 30.  = Zahle 60.",
+    `whole x1: <it pos="begin">b</it>One. Two. = Eins. Zwei.`,
+    "whole x1: =Alone.",
+  ]
+  expect csv.rows(outcome.report.into_text(), ',').map(row => row.join("|")) == [
+    "file|line|paragraph|id|client|reason|source|target",
+    "a.tmx|2|1||Acme|a sentence and its translation have different numbers| Pay 30. |Zahle 60.",
+    "a.tmx|3|2||Acme|a sentence and its translation have different numbers| Pay 30. |Zahle 60.",
+    "a.tmx|4|3|||a formatting tag has no partner|One. Two.|Eins. Zwei.",
+    "a.tmx|5|4|p4||it isn't in exactly two languages|'=Alone.|",
+  ]
+}
