@@ -23,11 +23,12 @@ pub data Paragraph {
   sides: Sides,
 }
 
-// The type of the property that says where a pair came from.
+// The types of the properties that say whose a pair is, and where it came from.
+pub const client_property = "x-client"
 pub const occurrence_property = "x-occurrence"
 
 // How to tell whose a paragraph is. `properties` are the types of <prop> that name a client.
-pub data ClientRule { properties: List<Text> = ["x-client", "client"], fallback: Text? = none }
+pub data ClientRule { properties: List<Text> = [client_property, "client"], fallback: Text? = none }
 
 // What a paragraph takes from its file unless it says otherwise.
 type Defaults { source_language: Text?, clients: Set<Text>, attributes: Attributes }
@@ -102,8 +103,7 @@ fn read_paragraph(
   for child in elements_in(reader, unit) {
     if child.name == "tuv" {
       sides.push(read_side(reader, child))
-    } else if not is_property(child, occurrence_property)
-        and not (client is not none and rule.names_client(child)) {
+    } else if not rule.is_rewritten(child, client) {
       details.push(child.source())
     }
   }
@@ -174,6 +174,12 @@ fn is_property(element: Element, kind: Str) -> Bool {
 
 fn ClientRule.names_client(self, element: Element) -> Bool {
   @properties.any(kind => is_property(element, kind))
+}
+
+// Whether the output says this in its own way, so that a copy could contradict it.
+fn ClientRule.is_rewritten(self, element: Element, client: Text?) -> Bool {
+  is_property(element, occurrence_property)
+    or (client is not none and (@names_client(element) or is_property(element, client_property)))
 }
 
 fn ClientRule.clients_in(self, parent: Element) -> Set<Text> {

@@ -108,3 +108,15 @@ fn Outcome.add_pieces(
     @memory.add(Pair { is_whole, halves }, Occurrence { origin, place })
   }
 }
+
+pub fn Outcome.summary(self) -> Text {
+  whole = @report.rows
+  combined = @sentence_pairs + whole - @memory.entries.size
+  """
+    Paragraphs read: {@paragraphs}
+    Left whole and reported: {whole}
+    Sentence pairs from the rest: {@sentence_pairs}
+    Repeats combined: {combined}
+    Entries written: {@memory.entries.size}
+    """
+}

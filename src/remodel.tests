@@ -78,7 +78,7 @@ test "a paragraph that stays whole is kept as it was, and reported each time" {
     `whole x1: <it pos="begin">b</it>One. Two. = Eins. Zwei.`,
     "whole x1: =Alone.",
   ]
-  expect csv.rows(outcome.report.into_text(), ',').map(row => row.join("|")) == [
+  expect csv.rows(outcome.report.text(), ',').map(row => row.join("|")) == [
     "file|line|paragraph|id|client|reason|source|target",
     "a.tmx|2|1||Acme|a sentence and its translation have different numbers| Pay 30. |Zahle 60.",
     "a.tmx|3|2||Acme|a sentence and its translation have different numbers| Pay 30. |Zahle 60.",

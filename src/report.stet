@@ -27,4 +27,7 @@ pub fn Report.add(edit self, file: Str, paragraph: Paragraph, reason: Str) {
 }
 
 // The byte-order mark tells Excel that it's UTF-8.
-pub fn Report.into_text(take self) -> Text { "\u{feff}{@writer.take_text()}" }
+pub fn Report.text(self) -> Text {
+  var writer = copy @writer
+  "\u{feff}{writer.take_text()}"
+}
