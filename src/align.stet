@@ -16,7 +16,7 @@ const min_margin = 2.0
 // How far a translation's length strays: its variance for each letter, and the most standard
 // deviations that are believable.
 const variance_per_letter = 2.5
-const max_deviation = 4.0
+const max_deviation = 3.5
 
 // What it costs to leave an anchor without its counterpart, for each side.
 table missed_cost(anchor: Anchor) -> F64 {
@@ -113,12 +113,22 @@ pub fn align(source: [Sentence], target: [Sentence], ratio: LengthRatio) -> List
   )
 
   if not best.shapes.all(shape => shape is :one_to_one | :one_to_two | :two_to_one) {
-    fail Doubt.no_match
+    fail if replaces_a_sentence(best.shapes) { Doubt.lengths } else { Doubt.no_match }
   }
 
   if doubt_about_pairs(best.shapes, source, target, shared, ratio) is some(doubt) { fail doubt }
   if best.margin < min_margin { fail Doubt.ambiguous }
   best.shapes
+}
+
+// Leaving out one sentence and adding another in its place only beats pairing them if their lengths
+// are far apart.
+fn replaces_a_sentence(shapes: [Shape]) -> Bool {
+  for at in 1..shapes.size {
+    if (shapes[at - 1], shapes[at]) is (:omitted, :added) | (:added, :omitted) { return true }
+  }
+
+  false
 }
 
 // The best alignment may still be a bad one.

@@ -20,6 +20,10 @@ test "other shapes aren't forced into pairs" {
   expect by_length([80, 200], [80]) fails :no_match
 }
 
+test "a short sentence that may have been left out isn't taken for a join" {
+  expect by_length([100, 20], [110]) fails :ambiguous
+}
+
 test "a translation of the wrong length isn't convincing" {
   expect by_length([100], [40]) fails :lengths
 }

@@ -2,7 +2,8 @@
 
 // How many source and target sentences make up one step of an alignment, and what it costs for
 // being unusual. Only the first three may be written as pairs. The others compete with them, so
-// that a paragraph that was reordered, rewritten or abridged isn't forced into pairs.
+// that a paragraph that was reordered, rewritten or abridged isn't forced into pairs. An omission
+// is cheap, so that two sentences only match one if both are needed to explain it.
 pub table Shape | source: Size | target: Size | cost: F64 {
   one_to_one    | 1            | 1            | 0.0
   one_to_two    | 1            | 2            | 2.5
@@ -10,8 +11,8 @@ pub table Shape | source: Size | target: Size | cost: F64 {
   two_to_two    | 2            | 2            | 4.5
   one_to_three  | 1            | 3            | 5.0
   three_to_one  | 3            | 1            | 5.0
-  omitted       | 1            | 0            | 6.0
-  added         | 0            | 1            | 6.0
+  omitted       | 1            | 0            | 4.0
+  added         | 0            | 1            | 4.0
 }
 
 // A step, with the position of its first sentence on each side.
