@@ -25,8 +25,9 @@ pub fn later_starts(words: [Word], abbreviations: Abbreviations) -> List<Size> {
       continue
     }
 
-    next = skip_trailing(words, at, stop == :unspaced)
-    if (stop == :unspaced or is_parted(words, next)) and can_start(words[next..]) {
+    is_unspaced = stop == :unspaced
+    next = skip_trailing(words, at, is_unspaced)
+    if (is_unspaced or is_parted(words, next)) and can_start(words[next..], is_unspaced) {
       starts.push(next)
       has_letters = false
     }
@@ -76,11 +77,12 @@ fn is_parted(words: [Word], at: Size) -> Bool {
   at >= words.size or words[at].follows_space or words[at - 1].kind == :placeholder
 }
 
-// Whether these words could begin a sentence.
-fn can_start(words: [Word]) -> Bool {
+// Whether these words could begin a sentence. An unspaced stop is never an abbreviation's, so after
+// one, a word in lower case can.
+fn can_start(words: [Word], is_unspaced: Bool) -> Bool {
   for word in words {
     match word.kind {
-      :letters => return word.has_capital() or not starts_in_lower_case(word)
+      :letters => return is_unspaced or word.has_capital() or not starts_in_lower_case(word)
       :digits => return true
       :punctuation => if word.text is "," | ";" | ":" | "،" | "，" | "、" { return false }
       :placeholder => {}

@@ -64,6 +64,7 @@ test "closing quotes and brackets stay with their sentence" {
 
 test "Chinese and Japanese need no spaces" {
   expect split("下雨了。“走吧！”好。") == "下雨了。|“走吧！”|好。"
+  expect split("終了します。git を使います。") == "終了します。|git を使います。"
 }
 
 test "tags don't hide a sentence end or an abbreviation" {
