@@ -1,5 +1,7 @@
 // These tests run the real main on a simulated machine.
-import server/scenarios { CommandResult, read_file, run_command, write_file }
+import server/scenarios {
+  CommandResult, check_all_or_nothing, check_concurrent, read_file, run_command, write_file,
+}
 import ./samples { archive_of, unit }
 
 const example: [u8] = embed "../example/archive.tmx"
@@ -106,5 +108,21 @@ test "an output that can't be written is an error" with scenarios {
   with_tool(() => {
     expect run_command("archive.tmx -a lists -o nowhere/out.tmx -r report.csv")
       == refusal(3, "nowhere/out.tmx: no such file or folder")
+  })
+}
+
+test "whatever fails, the pairs are the old file or the new one" with scenarios {
+  with_tool(() => {
+    write_file("out.tmx", "from an earlier run")
+
+    // The report is saved by itself, and first, so it may be newer than the pairs.
+    check_all_or_nothing(command, ignored_files: ["report.csv"])
+  })
+}
+
+test "two runs at once don't mix their pairs" with scenarios {
+  with_tool(() => {
+    write_file("other.tmx", archive_of([unit("Acme", "Yes.", "Ja.")]))
+    check_concurrent(command, "other.tmx -a lists -o out.tmx -r other.csv")
   })
 }
