@@ -103,6 +103,9 @@ pub fn align(source: [Sentence], target: [Sentence], ratio: LengthRatio) -> List
       and every shape in result { shape is :one_to_one | :one_to_two | :two_to_one }
   }
 
+  // No search could succeed, and it would read the few long sentences again for each short one.
+  if source.size > 2 * target.size or target.size > 2 * source.size { fail Doubt.no_match }
+
   shared = anchors_of(source).intersection(anchors_of(target))
   ours = keeping_only(shared, source)
   theirs = keeping_only(shared, target)

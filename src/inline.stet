@@ -13,7 +13,13 @@ pub data Formatted { segment: Segment, tags: List<Tag> }
 // A <bpt> that hasn't met its <ept>, and where its token is.
 type Waiting { begin: Element, tag: Size, at: Size }
 
-type Builder { tokens: List<Token> = [], tags: List<Tag> = [], waiting: List<Waiting> = [] }
+type Builder {
+  tokens: List<Token> = [],
+  tags: List<Tag> = [],
+  waiting: Map<Text, List<Waiting>> = Map(),  // by id
+}
+
+fn id_of(element: Element) -> Text { element.attributes.get("i") else "" }
 
 pub fn read_segment(seg: Element) -> Formatted {
   var builder = Builder {}
@@ -35,7 +41,8 @@ fn Builder.add_element(edit self, element: Element) {
   tag = @tags.size
   if element.name == "bpt" {
     // It counts as isolated until its partner turns up.
-    @waiting.push(Waiting { begin: element, tag, at: @tokens.size })
+    @waiting.get_or_insert(id_of(element), [])
+      .push(Waiting { begin: element, tag, at: @tokens.size })
     @add_alone(isolated(element, "begin"))
   } else if element.name == "ept" {
     @add_end(element)
@@ -50,10 +57,8 @@ fn Builder.add_element(edit self, element: Element) {
 }
 
 fn Builder.add_end(edit self, end: Element) {
-  id = end.attributes.get("i")
-  found = @waiting.find_last_where(waiting => waiting.begin.attributes.get("i") == id)
-    else return @add_alone(isolated(end, "end"))
-  partner = @waiting.remove(found)
+  partner =
+    @waiting.get_or_insert(id_of(end), []).pop() else return @add_alone(isolated(end, "end"))
   @tags[partner.tag] = :paired(partner.begin, end)
   @tokens[partner.at] = :open(partner.tag)
   @tokens.push(:close(partner.tag))
@@ -118,7 +123,7 @@ pub fn PairWriter.write(edit self, segment: Segment, tags: [Tag]) -> Text {
 fn PairWriter.renumbered(edit self, take element: Element, tag: Size) -> Element {
   if element.name is "bpt" | "ept" {
     next = @ids.size + 1
-    id = @ids.get_or_insert((tag, element.attributes.get("i") else ""), next)
+    id = @ids.get_or_insert((tag, id_of(element)), next)
     element.attributes["i"] = "{id}"
   }
 

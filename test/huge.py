@@ -1,0 +1,25 @@
+#!/usr/bin/env python3
+"""Runs $PROGRAM on single paragraphs so large that quadratic work would take minutes."""
+import os
+import subprocess
+
+
+def check(source, target, summary):
+    with open("archive.tmx", "w") as file:
+        file.write(f'<tmx><body><tu><tuv lang="en"><seg>{source}</seg></tuv>')
+        file.write(f'<tuv lang="de"><seg>{target}</seg></tuv></tu></body></tmx>')
+    arguments = "archive.tmx -a . -o out.tmx -r report.csv".split()
+    run = subprocess.run(
+        [os.environ["PROGRAM"], *arguments], capture_output=True, text=True, check=True, timeout=60
+    )
+    assert summary in run.stderr, run.stderr
+
+
+for name in ["en.txt", "de.txt"]:
+    open(name, "w").close()
+
+book = "".join(f"Sentence number {number} is here. " for number in range(50_000))
+check(book, book, "Sentence pairs from the rest: 50000")
+check(book, book.replace(".", ","), "Left whole and reported: 1")
+strays = '<bpt i="1"/>a' * 50_000 + '<ept i="2"/>' * 50_000
+check(strays, strays, "Left whole and reported: 1")
