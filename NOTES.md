@@ -16,3 +16,32 @@
 4. Two pairs are combined only if they're identical and belong to the same client.
 5. A paragraph that doesn't align convincingly stays whole, and the report tells me about it.
 6. None of my work is lost: every paragraph is in the output, and my archive is never changed.
+
+## Other rules that a user would notice
+- A sentence ends at `.`, `!`, `?`, `…` or another script's stop, unless a word in lower case follows.
+  A colon or a line break alone doesn't end one, and nor does the period of an initial or of a list's
+  number.
+- A listed abbreviation never ends a sentence. It matches with or without its inner spaces, and with
+  a capital first letter. One that's listed without a period gets one at its end.
+- A paragraph stays whole if its best alignment needs anything but one to one or one to two, if a
+  pair's lengths are far apart, if a pair has numbers on both sides and none in common, if a shared
+  number, name or tag never meets its counterpart, or if another alignment is nearly as good.
+- A paragraph also stays whole if a side is blank, if it isn't in exactly two languages, or if it has
+  an `<it>` or a `<ut>`. A paragraph of one sentence is judged like any other.
+- The usual ratio of two languages' lengths is learned from all the archives in a run, so a
+  borderline paragraph may be judged differently in another run.
+- The source language is the paragraph's `srclang`, or else the header's, or else the first one.
+- Only TMX's inline elements are formatting. HTML that's stored as plain text is wording.
+- The whitespace between two pieces loses its formatting. Tags are numbered afresh in each pair.
+- Pairs are identical if their languages, text and tags are. A whole paragraph is never combined with
+  a sentence pair.
+- Clients' names are compared exactly, apart from whitespace around them. A paragraph that names
+  several clients counts as having none.
+- A combined pair stands where it first occurred. It keeps every different note and property, and the
+  first value of each attribute, such as a date.
+- Of a file's header, only the client, source language and data type are passed on. An input's own
+  `x-occurrence` properties are dropped.
+- An archive that isn't well-formed TMX, or nests more than 200 elements deep, stops the run before
+  anything is written. So does naming an archive twice.
+- Existing outputs are replaced, the report first. If saving the pairs then fails, the report is newer
+  than they are.
