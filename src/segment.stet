@@ -162,7 +162,6 @@ fn next_piece(edit open: List<Size>, tokens: [Token]) -> Piece {
   (start, end) = content_range(tokens)
   proof split_at(open, tokens, end)
   proof split_at(open, tokens[..end], start)
-  proof blank_has_no_formatting(open, tokens[..start])
   _ = follow_tags(edit open, tokens[..start])
   body = carry_tags(edit open, tokens[start..end])
   proof blank_has_no_formatting(open, tokens[end..])

@@ -4,10 +4,7 @@ proof fn open_after_join(start: [Size], a: [Token], b: [Token]) {
   claim if open_after(start, a) is some(open) { open_after(start, a + b) == open_after(open, b) }
   claim if open_after(start, a) is none { open_after(start, a + b) is none }
 
-  if b.size > 0 {
-    open_after_join(start, a, b[..b.size - 1])
-    prove (a + b)[..a.size + b.size - 1] == a + b[..b.size - 1]
-  }
+  if b.size > 0 { open_after_join(start, a, b[..b.size - 1]) }
 }
 
 proof fn formatting_join(start: [Size], open: [Size], a: [Token], b: [Token]) {
@@ -17,7 +14,6 @@ proof fn formatting_join(start: [Size], open: [Size], a: [Token], b: [Token]) {
   if b.size > 0 {
     formatting_join(start, open, a, b[..b.size - 1])
     open_after_join(start, a, b[..b.size - 1])
-    prove (a + b)[..a.size + b.size - 1] == a + b[..b.size - 1]
   }
 }
 
@@ -28,13 +24,6 @@ proof fn split_at(start: [Size], tokens: [Token], at: Int) {
     and formatting(start, tokens)
       == formatting(start, tokens[..at]) + formatting(open, tokens[at..])
   claim wording(tokens) == wording(tokens[..at]) + wording(tokens[at..])
-
-  prove tokens == tokens[..at] + tokens[at..]
-
-  open_after_join(start, tokens[..at], tokens[at..])
-  if open_after(start, tokens[..at]) is some(open) {
-    formatting_join(start, open, tokens[..at], tokens[at..])
-  }
 }
 
 proof fn blank_has_no_formatting(start: [Size], tokens: [Token]) {
@@ -80,7 +69,5 @@ proof fn carried(
   open_after_join([], opening + tokens, closing)
   formatting_join([], before, opening, tokens)
   formatting_join([], after, opening + tokens, closing)
-  blank_has_no_formatting([], opening)
   blank_has_no_formatting(after, closing)
-  prove wording(opening).size == 0 and wording(closing).size == 0
 }
