@@ -8,6 +8,9 @@
   written as `<it>`, which is TMX's element for that, so every `<bpt>` still has its `<ept>`.
 - **Do two paragraphs with no client belong to the same client?** We assume not, so their pairs are
   never combined.
+- **Does "pairs never cross" apply to the order of the output file?** We take it to be about the two
+  languages of a paragraph. A combined pair is written only once, so there the piece numbers give the
+  order, and not the position in the file.
 
 ## Rules that must always hold
 1. Joining a paragraph's pieces gives me back its exact wording, in both languages.

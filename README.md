@@ -56,5 +56,5 @@ again on the written files, with independent parsers.
 
 The alignment doesn't understand either language. On paragraphs made from real software translations
 into German, French and Japanese, 89 to 97% were aligned correctly, under 1% wrongly, and the rest
-stayed whole. When a sentence was deliberately left out or moved, a quarter to a third of the
+stayed whole. When a sentence was deliberately left out or moved, a fifth to a third of the
 paragraphs still got through, since length alone can't always tell.
