@@ -3,7 +3,7 @@ import unicode
 import ./words { Word, words_of }
 
 // One period of a listed abbreviation, with the words that have to stand around it.
-type Pattern { words: List<Text>, period: Size } where period < words.size
+type Pattern { words: Frozen<List<Text>>, period: Size } where period < words.size
 
 // The patterns are filed under the word before their period.
 pub type Abbreviations { patterns: Map<Text, List<Pattern>> }
@@ -21,15 +21,16 @@ pub fn Abbreviations.add_list(edit self, list: Str) {
     @add(words)
 
     // It gets a capital at the start of a sentence.
-    words[0] = capitalized(words[0])
-    @add(words)
+    first = capitalized(words[0])
+    if first != words[0] { @add([first] + words[1..]) }
   }
 }
 
 fn Abbreviations.add(edit self, words: [Text]) {
+  shared = Frozen.of(copy words)
   for period in 1..words.size {
     if words[period] != "." { continue }
-    @patterns.get_or_insert(words[period - 1], []).push_unique(Pattern { words, period })
+    @patterns.get_or_insert(words[period - 1], []).push(Pattern { words: shared, period })
   }
 }
 
@@ -52,8 +53,10 @@ fn Abbreviations.has_pattern(self, key: Str, words: [Word], period: Size) -> Boo
 }
 
 fn Pattern.matches(self, words: [Word], period: Size) -> Bool {
+  start = period - @period
+  if start < 0 or start + @words.size > words.size { return false }
   for index, expected in @words {
-    word = words.get(period - @period + index) else return false
+    word = words[start + index]
     is_match = word.text == expected or (expected == any_number and word.kind == :digits)
     if not is_match { return false }
   }

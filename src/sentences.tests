@@ -74,3 +74,8 @@ test "tags don't hide a sentence end or an abbreviation" {
 }
 
 test "any text can be split" (text: Text) { _ = split(text.replace("<", ""), list_text: text) }
+
+test "a listed line with thousands of periods is no trouble" {
+  line = each(".", "a.").repeat(1792)
+  expect split(line, list_text: line) == line
+}
