@@ -69,6 +69,110 @@ test "a region's list adds to its language's" with scenarios {
   })
 }
 
+// Runs the tool on paragraphs that are given as their sentence pairs, and expects just those pairs.
+fn check_pairs(paragraphs: [List<(Str, Str)>], list: Str = "") {
+  write_file("lists/en.txt", list)
+  write_file("lists/de.txt", list)
+  units = paragraphs.map(pairs => {
+    unit("Acme", pairs.map(pair => pair.0).join(" "), pairs.map(pair => pair.1).join(" "))
+  })
+
+  write_file("archive.tmx", archive_of(units))
+  outcome = run_command(command)
+  expect outcome.exit_code == 0 and outcome.stdout == ""
+  expect outcome.stderr.contains("from the rest: {paragraphs.sum(pairs => pairs.size)}\n")
+  expect read_file("report.csv") is some(rows) and rows.lines().size == 1
+
+  var expected = List<Text>()
+  for pairs in paragraphs {
+    for (source, target) in pairs { expected.append([source, target]) }
+  }
+
+  expect written_segments() == expected
+}
+
+fn written_segments() -> List<Text> {
+  output().split_text("<seg>").list()[1..].map(rest => "{rest.cut_text("</seg>").0}")
+}
+
+test "a sentence can end in a unit" with scenarios {
+  with_tool(() => check_pairs([
+    [
+      ("The voltage is 230 V.", "Die Spannung beträgt 230 V."),
+      ("The power is 60 W.", "Die Leistung beträgt 60 W."),
+      ("The fuse is rated 2 A.", "Die Sicherung hat 2 A."),
+      ("Do not open the housing.", "Öffnen Sie das Gehäuse nicht."),
+    ],
+  ]))
+}
+
+test "a sentence can end in a unit in just one language, whichever that is" with scenarios {
+  pairs: List<(Str, Str)> = [
+    ("The voltage is 230 V.", "Es liegen 230 V an."),
+    ("The power is 60 W.", "Es werden 60 W benötigt."),
+    ("Do not open the housing.", "Öffnen Sie das Gehäuse nicht."),
+  ]
+  with_tool(() => {
+    check_pairs([pairs])
+    check_pairs([pairs.map(pair => (pair.1, pair.0))])
+  })
+}
+
+test "a sentence can end in a capital that's joined to a word" with scenarios {
+  with_tool(() => check_pairs([
+    [
+      ("Press Ctrl+S.", "Drücken Sie Strg+S."),
+      ("The file is saved at once.", "Die Datei wird sofort gespeichert."),
+    ],
+    [
+      ("Charge it by USB-C.", "Geladen wird per USB-C."),
+      ("A cable is included.", "Ein Kabel liegt bei."),
+    ],
+    [
+      ("We invest heavily in R&amp;D.", "Wir investieren stark in F&amp;E."),
+      ("Our staff has doubled.", "Unser Team hat sich verdoppelt."),
+    ],
+    [
+      ("The switch is marked I/O.", "Der Schalter heißt I/O."),
+      ("It is on the back.", "Er sitzt hinten."),
+    ],
+  ]))
+}
+
+test "a sentence can end in a unit in bold" with scenarios {
+  bold = `<bpt i="1" x="1">&lt;b&gt;</bpt>230 V<ept i="1">&lt;/b&gt;</ept>`
+  (source, target) = ("The voltage is {bold}.", "Die Spannung beträgt {bold}.")
+  with_tool(() => check_pairs([
+    [(source, target), ("Do not open the housing.", "Öffnen Sie das Gehäuse nicht.")],
+  ]))
+}
+
+test "initials don't end a sentence, and degrees can" with scenarios {
+  with_tool(() => check_pairs([
+    [
+      ("In 1723 J. S. Bach moved to Leipzig.", "Ab 1723 J. S. Bach in Leipzig tätig."),
+      ("He stayed there.", "Er blieb dort."),
+    ],
+    [
+      ("J.-P. Sartre wrote to John F. Kennedy.", "J.-P. Sartre schrieb an John F. Kennedy."),
+      ("The letter was short.", "Der Brief war kurz."),
+    ],
+    [("Set the dial to 20 °C.", "Stellen Sie ihn auf 20 °C."), ("Then wait.", "Dann warten.")],
+  ]))
+}
+
+test "a listed name keeps its initial after a number" with scenarios {
+  pairs: List<(Str, Str)> = [
+    (
+      "The prize went to the speaker of 1950 A. Turing of Manchester.",
+      "Den Preis erhielt der Redner von 1950 A. Turing aus Manchester.",
+    ),
+    ("The lamp uses 60 W.", "Die Lampe braucht 60 W."),
+    ("It is very bright.", "Sie ist sehr hell."),
+  ]
+  with_tool(() => check_pairs([pairs], list: "A. Turing\n"))
+}
+
 test "an empty archive gives an empty memory" with scenarios {
   with_tool(() => {
     write_file("archive.tmx", archive_of([]))
