@@ -11,6 +11,12 @@
 - **Does "pairs never cross" apply to the order of the output file?** We take it to be about the two
   languages of a paragraph. A combined pair is written only once, so there the piece numbers give the
   order, and not the position in the file.
+- **In the rule for initials, what's a number?** We take it to be digits in any script, or a fraction
+  as in "¼ W.". A raised digit isn't one, since it may be a footnote mark, and nor is a word or a
+  Roman numeral.
+- **Is a placeholder (`<ph>`) one of the formatting tags that this rule looks through?** We assume not,
+  since it stands for something, such as a picture or a line break. A capital straight after one is
+  taken for an initial.
 
 ## Rules that must always hold
 1. Joining a paragraph's pieces gives me back its exact wording, in both languages.
@@ -19,11 +25,14 @@
 4. Two pairs are combined only if they're identical and belong to the same client.
 5. A paragraph that doesn't align convincingly stays whole, and the report tells me about it.
 6. None of my work is lost: every paragraph is in the output, and my archive is never changed.
+7. A capital that's no initial, by the rule in README.md, never hides a sentence's end, in either
+   language.
 
 ## Other rules that a user would notice
 - A sentence ends at `.`, `!`, `?`, `…` or another script's stop, unless a word in lower case follows.
   A colon or a line break alone doesn't end one, and nor does the period of an initial or of a list's
   number.
+- A second initial needs its period straight after it, so "Press Ctrl+S. A .txt file is saved." is cut.
 - A listed abbreviation never ends a sentence. It matches with or without its inner spaces, and with
   a capital first letter. One that's listed without a period gets one at its end.
 - A paragraph stays whole if its best alignment needs anything but one to one or one to two, if a

@@ -21,6 +21,16 @@ seconds and 900 MB of memory.
 number, so `No. #` covers "No. 5" but not a plain "No.", and `#. März` covers a German date. Lines
 that start with `//` are comments.
 
+**Initials.** A lone capital is taken for an initial, so "John F. Kennedy" and "J.-P. Sartre" aren't
+cut. It isn't one if it follows a number, as in "230 V.", or if a single `+`, `-`, `&` or `/` joins it
+to a letter or digit with no whitespace, as in "Ctrl+S.". Its period is then like any other, unless
+another lone capital and period come next, as in "In 1723 J. S. Bach". "20 °C." can end a sentence
+too. Formatting tags make no difference.
+
+The rule has its limit: "Annex A." is still taken for an initial, and "In 1950 A. Turing" is cut
+unless a list has "A. Turing". The lists always win, so one that has `V.` or `v.` keeps "230 V." from
+ending a sentence.
+
 **Clients.** A paragraph's client is its `<prop type="x-client">` or `type="client"`, or else the
 header's, or else `--client NAME`. If your old tool used another type, give `--client-property TYPE`.
 

@@ -42,12 +42,35 @@ fn is_abbreviated(words: [Word], stop: Size, abbreviations: Abbreviations) -> Bo
   words[stop].text == "." and (abbreviations.covers(words, stop) or is_initial(words, stop - 1))
 }
 
-// A capital that stands alone, as in "J. S. Bach" or "U.S.", but not the one in "20 °C" or "4K".
+// A capital that stands alone, as in "J. S. Bach" or "U.S.", but not the one in "20 °C", "230 V" or
+// "Ctrl+S". In the last two it's still an initial if another comes next, as in "1723 J. S. Bach".
 fn is_initial(words: [Word], at: Int) -> Bool {
   word = words.get(at) else return false
-  if word.text.char_count() != 1 or not word.has_capital() { return false }
+  if not is_lone_capital(word) { return false }
   before = words.get(at - 1) else return true
-  word.follows_space or not (before.kind == :digits or before.text == "°")
+  if is_number(before) or is_joined(words, at) { return is_capital_and_period(words, at + 2) }
+  word.follows_space or before.text != "°"
+}
+
+fn is_lone_capital(word: Word) -> Bool { word.text.char_count() == 1 and word.has_capital() }
+
+// A fraction counts, as in "¼ W". A raised digit doesn't, since it may be a footnote mark.
+fn is_number(word: Word) -> Bool {
+  word.kind == :digits or word.first_char() is some('¼'..='¾' | '⅐'..='⅞')
+}
+
+// Whether a single sign joins this word to a letter or a digit before it, as in "USB-C".
+fn is_joined(words: [Word], at: Size) -> Bool {
+  [.., stem, sign, word] = words[..at + 1] else return false
+  stem.kind is :letters | :digits
+    and sign.text is "+" | "-" | "&" | "/"
+    and not (sign.follows_space or word.follows_space)
+}
+
+// The period has to touch the capital, unlike the one in "A .NET tool".
+fn is_capital_and_period(words: [Word], at: Size) -> Bool {
+  [capital, period, ..] = words[at..] else return false
+  is_lone_capital(capital) and period.text == "." and not period.follows_space
 }
 
 // Returns the position after a stop and all that hangs on it: more stops, closing quotes and

@@ -1,6 +1,6 @@
 import random { Rng }
 import ./notation { segment_of, shown, tokens_of }
-import ./segment { plain_text }
+import ./segment { Piece, plain_text }
 import ./words { words_of }
 
 const list = """
@@ -13,14 +13,18 @@ const list = """
   #. März
   """
 
-// Shows the sentences with a | between them.
-fn split(text: Str, list_text: Str = list) -> Text {
+fn pieces_of(text: Str, list_text: Str) -> List<Piece> {
   var abbreviations = Abbreviations.new()
   abbreviations.add_list(list_text)
   whole = segment_of(text)
   words = words_of(whole.tokens)
   cuts = later_starts(words, abbreviations).map(start => cut_before(whole.tokens, words, start))
-  whole.cut(cuts).map(piece => shown(piece.body.tokens)).join("|")
+  whole.cut(cuts)
+}
+
+// Shows the sentences with a | between them.
+fn split(text: Str, list_text: Str = list) -> Text {
+  pieces_of(text, list_text).map(piece => shown(piece.body.tokens)).join("|")
 }
 
 fn check(expected: Str) { expect split(expected.replace("|", " ")) == expected }
@@ -164,11 +168,14 @@ fn with_tags(edit rng: Rng, text: Str) -> Text {
 test "a capital hides a sentence's end only if it's an initial, whatever the tags" (seed: u64) {
   var rng = random.new(seed)
   expected = List.filled_by(8, _ => draw_sentence(edit rng))
-  paragraph = expected.join(draw_space(edit rng))
+  space = draw_space(edit rng)
+  paragraph = expected.join(space)
   expect split(paragraph, list_text: "") == expected.join("|")
 
-  tagged = with_tags(edit rng, paragraph)
-  expect plain_text(tokens_of(split(tagged, list_text: ""))) == expected.join("|")
+  // An empty tag can pull whitespace into a piece's body, so this looks at the whole piece.
+  pieces = pieces_of(with_tags(edit rng, paragraph), list_text: "")
+  texts = pieces.map(piece => plain_text(piece.before + piece.body.tokens + piece.after))
+  expect texts.join("|") == expected.join("|{space}")
 }
 
 test "any text can be split" (text: Text) { _ = split(text.replace("<", ""), list_text: text) }
