@@ -1,10 +1,16 @@
-"""Draws paragraphs for rejoin.py, each with what the tool should make of it."""
+"""Draws archives for rejoin.py, and gives each paragraph what the tool should make of it."""
 import dataclasses
 import random
 from xml.sax.saxutils import escape
 
 WORDS = "the lid tank water größe été & <seal> \"hot\" it's 😀 Dr. Berlin 1,200".split()
 SPACES = [" "] * 12 + ["  ", "\n", "\t", "\u00a0", "\r\n"]
+LETTERS = {"en": "a", "de": "ä", "fr-CA": "à"}  # What each language writes for an a.
+CLIENTS = ["Acme", "Acme", " Acme\u00a0", "acme", "Bolt & Sons", " "]
+CLIENT_TYPES = ["x-client", "x-client", "Client", "x-owner"]
+NOT_TWO_LANGUAGES = "it isn't in exactly two languages"
+BLANK = "one of its languages has no text"
+UNPAIRED_TAG = "a formatting tag has no partner"
 rng = random.Random(1)
 
 
@@ -15,6 +21,18 @@ class Paragraph:
     obstacle: str | None  # Why it can't be aligned at all, in the report's words.
 
 
+@dataclasses.dataclass
+class Archive:
+    name: str
+    encoding: str
+    header: str
+    paragraphs: list
+
+    def bytes(self):
+        units = "".join(drawn.xml for drawn in self.paragraphs)
+        return f'<tmx version="1.4">{self.header}<body>\n{units}</body></tmx>'.encode(self.encoding)
+
+
 def sentence():
     if rng.random() < 0.2:
         return ["Keep", "this", "manual."]
@@ -23,8 +41,7 @@ def sentence():
 
 def translated(words, language):
     """Changes a letter, so that one language can't pass for another."""
-    letter = {"en": "a", "de": "ä"}[language]
-    return [word.replace("a", letter) for word in words]
+    return [word.replace("a", LETTERS[language]) for word in words]
 
 
 class Tags:
@@ -101,19 +118,69 @@ def sentences_in(languages, size):
     return sides, pairs
 
 
+def prop(kind, value):
+    return f'<prop type="{kind}">{escape(value)}</prop>'
+
+
+def details():
+    """Notes and properties, from so few that the paragraphs of a combined pair may share some."""
+    choices = [
+        "<note>Formal &amp; short</note>",
+        '<note xml:lang="de">Geprüft</note>',
+        prop("x-context", "Kettle"),
+        prop("x-context", "<Toaster>"),
+    ]
+    return rng.sample(choices, rng.choice([0, 0, 1, 2]))
+
+
+def attributes(**choices):
+    return "".join(f' {name}="{value}"' for name, value in choices.items() if rng.random() < 0.3)
+
+
+def unit(sides, has_stray):
+    children = details() + [prop("x-occurrence", "stale")] * (rng.random() < 0.05)
+    for _ in range(rng.choice([0, 0, 1, 1, 1, 2])):
+        children.append(prop(rng.choice(CLIENT_TYPES), rng.choice(CLIENTS)))
+    rng.shuffle(children)
+    seed = rng.random()
+    for language, sentences in sides.items():
+        content = segment(sentences, seed, stray_tag() if language == has_stray else "")
+        start = f'<tuv xml:lang="{language}"{attributes(changeid=rng.choice("ABC"))}>'
+        children += [start, *details(), f"<seg>{content}</seg></tuv>"]
+    about = attributes(
+        tuid=f"p{rng.randrange(99)}", srclang=rng.choice(list(sides)), creationid=rng.choice("ABC")
+    )
+    return f"<tu{about}>{''.join(children)}</tu>\n"
+
+
 def paragraph(size):
-    languages = ["en", "de"]
+    languages = rng.sample(list(LETTERS), rng.choices([1, 2, 3], [2, 96, 2])[0])
     sides, pairs = sentences_in(languages, size)
     has_stray = rng.choice(languages) if rng.random() < 0.03 else None
     obstacle = None
-    if not all(sides.values()):
-        obstacle = "one of its languages has no text"
+    if len(languages) != 2:
+        obstacle = NOT_TWO_LANGUAGES
+    elif not all(sides.values()):
+        obstacle = BLANK
     elif has_stray:
-        obstacle = "a formatting tag has no partner"
+        obstacle = UNPAIRED_TAG
+    return Paragraph(unit(sides, has_stray), pairs, obstacle)
 
-    client = rng.choice(["Acme", "acme", "Bolt &amp; Sons", None])
-    seed, xml = rng.random(), f'<prop type="x-client">{client}</prop>' if client else ""
-    for language in languages:
-        content = segment(sides[language], seed, stray_tag() if language == has_stray else "")
-        xml += f'<tuv xml:lang="{language}"><seg>{content}</seg></tuv>'
-    return Paragraph(f"<tu>{xml}</tu>\n", pairs, obstacle)
+
+def document(size):
+    """A whole document, stored as one paragraph."""
+    while (drawn := paragraph(size)).obstacle or not drawn.pairs:
+        pass
+    return drawn
+
+
+def archives(count):
+    """Three archives that share this many paragraphs. Their headers name 1, 0 and 2 clients."""
+    acme, bolt = prop("client", "Acme"), prop("x-client", "Bolt & Sons")
+    headers = [
+        ("a.tmx", "utf-8", f'<header srclang="en">{acme}{prop("x-owner", "Dax")}</header>'),
+        ("b.tmx", "utf-16", '<header srclang="de" datatype="html"/>'),
+        ("c.tmx", "utf-8-sig", f"<header>{acme}{bolt}</header>"),
+    ]
+    paragraphs = [paragraph(rng.randint(1, 6)) for _ in range(count - 1)] + [document(2_000)]
+    return [Archive(*header, paragraphs[at::3]) for at, header in enumerate(headers)]

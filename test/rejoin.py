@@ -1,22 +1,39 @@
 #!/usr/bin/env python3
-"""Runs $PROGRAM on a generated archive, and checks every rule on the files that it writes.
+"""Runs $PROGRAM on generated archives, and checks every rule on the files that it writes.
 
-They're read with Python's own XML, JSON and CSV parsers. An argument sets the number of paragraphs.
+They're read with Python's own XML, JSON and CSV parsers. An argument sets the number of paragraphs
+in each run.
 """
 import collections
 import csv
+import dataclasses
 import json
 import os
+import pathlib
 import subprocess
 import sys
 import xml.etree.ElementTree as ElementTree
 
 import drawing
 
-COUNT = int(sys.argv[1]) if len(sys.argv) > 1 else 5_000
+COUNT = int(sys.argv[1]) if len(sys.argv) > 1 else 2_500
+LANGUAGE = "{http://www.w3.org/XML/1998/namespace}lang"
 
 # Some text, or else a mark such as a placeholder, with the codes of the tags that are open there.
 Run = collections.namedtuple("Run", "text mark tags")
+
+
+@dataclasses.dataclass
+class Original:
+    """A paragraph of an archive, as README.md and NOTES.md say to read it."""
+
+    drawn: drawing.Paragraph
+    line: int
+    tu: ElementTree.Element
+    source_language: str
+    client: str | None
+    attributes: dict
+    details: list
 
 
 def ids(seg, name):
@@ -110,8 +127,54 @@ def bookmarks(seg):
     return found
 
 
-def properties(tu, kind):
-    return [prop.text for prop in tu.findall("prop") if prop.get("type") == kind]
+def is_property(element, kinds):
+    return element.tag == "prop" and element.get("type").lower() in kinds
+
+
+def properties(parent, *kinds):
+    return [child.text for child in parent if is_property(child, kinds)]
+
+
+def details(parent, except_for=()):
+    return [
+        (child.tag, tuple(child.items()), child.text)
+        for child in parent
+        if child.tag in ["note", "prop"] and not is_property(child, except_for)
+    ]
+
+
+def sides(tu):
+    return {tuv.get(LANGUAGE): tuv for tuv in tu.iter("tuv")}
+
+
+def client_of(tu, header, kinds, fallback):
+    for parent in [tu, header]:
+        if names := {name.strip() for name in properties(parent, *kinds)} - {""}:
+            return names.pop() if len(names) == 1 else None
+    return fallback and fallback.strip()
+
+
+def read_originals(archives, kinds, fallback):
+    """Returns the paragraphs in order, by their file and number."""
+    originals = {}
+    for archive in archives:
+        header, line = ElementTree.fromstring(archive.header), 2
+        for number, drawn in enumerate(archive.paragraphs, 1):
+            tu = ElementTree.fromstring(drawn.xml)
+            client = client_of(tu, header, kinds, fallback)
+            named = tu.get("srclang") or header.get("srclang")
+            source = named if named in sides(tu) else next(iter(sides(tu)))
+            attributes = {
+                name: value
+                for name, value in header.items() + tu.items()
+                if name not in ["tuid", "srclang"]
+            }
+            kept = details(tu, ["x-occurrence"] + (kinds + ["x-client"] if client else []))
+            originals[archive.name, number] = Original(
+                drawn, line, tu, source, client, attributes, kept
+            )
+            line += drawn.xml.count("\n")
+    return originals
 
 
 def check_tag_numbers(tu):
@@ -122,28 +185,62 @@ def check_tag_numbers(tu):
     assert len(links) == len({link for link, _ in links}) == len({code for _, code in links})
 
 
-def read_pieces():
+def check_metadata(tu, origins):
+    """An entry has its client, and what its paragraphs say about themselves and each language."""
+
+    def first_values(all_attributes):
+        return dict(collections.ChainMap(*all_attributes))
+
+    def each_once(all_details):
+        return list(dict.fromkeys(detail for own in all_details for detail in own))
+
+    client = origins[0].client
+    named = [("prop", (("type", "x-client"),), client)] if client else []
+    assert details(tu, ["x-occurrence"]) == named + each_once(own.details for own in origins)
+    assert tu.attrib == first_values(own.attributes for own in origins) | {
+        "segtype": tu.get("segtype"),
+        "srclang": next(iter(sides(tu))),
+    }
+    for language, tuv in sides(tu).items():
+        theirs = [sides(own.tu)[language] for own in origins]
+        assert details(tuv) == each_once(map(details, theirs))
+        assert tuv.attrib == first_values(side.attrib for side in theirs)
+
+
+def read_pieces(originals):
     """Returns each paragraph's places, with the entry that stands at each."""
     pieces, seen = collections.defaultdict(list), set()
     for tu in ElementTree.parse("out.tmx").iter("tu"):
-        check_tag_numbers(tu)
         places = [json.loads(text) for text in properties(tu, "x-occurrence")]
-        client = tuple(properties(tu, "x-client"))
-        key = (client, tu.get("segtype"), *(ElementTree.tostring(seg) for seg in tu.iter("seg")))
+        origins = [originals[place["file"], place["paragraph"]] for place in places]
+        [client] = {original.client for original in origins}
+        segs = [ElementTree.tostring(seg) for seg in tu.iter("seg")]
+        key = (client, tu.get("segtype"), *sides(tu), *segs)
         assert key not in seen if client else len(places) == 1
         seen.add(key)
+        check_tag_numbers(tu)
+        check_metadata(tu, origins)
         for place in places:
-            pieces[place["paragraph"]].append((place, tu))
+            pieces[place["file"], place["paragraph"]].append((place, tu))
     return pieces
 
 
+def check_places(original, own):
+    sources = [None] + [text_of(tu.find("tuv/seg")) for _, tu in own] + [None]
+    for number, (place, tu) in enumerate(own, 1):
+        assert (place["piece"], place["pieces"]) == (number, len(own))
+        assert place.get("id") == original.tu.get("tuid")
+        assert place.get("previous") == sources[number - 1]
+        assert place.get("next") == sources[number + 1]
+        assert tu.get("srclang") == original.source_language
+        assert sorted(tuv.get(LANGUAGE) for tuv in tu.iter("tuv")) == sorted(sides(original.tu))
+
+
 def check_rejoins(original, own):
-    assert [(place["piece"], place["pieces"]) for place, _ in own] == [
-        (at + 1, len(own)) for at in range(len(own))
-    ]
-    for side, seg in enumerate(original.iter("seg")):
-        parts, joined = [tu.findall("tuv/seg")[side] for _, tu in own], []
-        for (place, _), part in zip(own, parts):
+    for language, tuv in sides(original.tu).items():
+        seg, parts, joined = tuv.find("seg"), [sides(tu)[language].find("seg") for _, tu in own], []
+        for (place, tu), part in zip(own, parts):
+            side = list(sides(tu)).index(language)
             before, after = place["space_before"][side], place["space_after"][side]
             assert not (before + after).strip()
             joined += [Run(before, None, []), *runs(part), Run(after, None, [])]
@@ -158,45 +255,69 @@ def check_pairing(drawn, own):
     """A paragraph that's cut has the very pairs that it was drawn from."""
     assert drawn.obstacle is None and all(tu.get("segtype") == "sentence" for _, tu in own)
     if drawn.pairs:
-        written = [[text_of(seg).split() for seg in tu.iter("seg")] for _, tu in own]
-        assert written == [[pair["en"], pair["de"]] for pair in drawn.pairs]
+        assert drawn.pairs == [
+            {language: text_of(tuv.find("seg")).split() for language, tuv in sides(tu).items()}
+            for _, tu in own
+        ]
 
 
-os.makedirs("lists", exist_ok=True)
-for language in ["en", "de"]:
-    with open(f"lists/{language}.txt", "w") as file:
-        file.write("Dr.\n")
-paragraphs = [drawing.paragraph(drawing.rng.randint(1, 6)) for _ in range(COUNT - 1)]
-paragraphs.append(drawing.paragraph(2_000))  # A whole document, stored as one paragraph.
-with open("archive.tmx", "w", encoding="utf-8") as file:
-    file.write('<tmx version="1.4"><header srclang="en"/><body>\n')
-    file.writelines(drawn.xml for drawn in paragraphs)
-    file.write("</body></tmx>\n")
-arguments = "archive.tmx -a lists -o out.tmx -r report.csv".split()
-subprocess.run([os.environ["PROGRAM"], *arguments], check=True)
+def as_cell(text):
+    """The report puts a ' before what a spreadsheet might run as a formula."""
+    return f"'{text}" if text.startswith(tuple("=@\t\r\n")) else text
 
-pieces, whole = read_pieces(), []
-for number, drawn in enumerate(paragraphs, 1):
-    original = ElementTree.fromstring(drawn.xml)
-    own = sorted(pieces.pop(number), key=lambda piece: piece[0]["piece"])
-    try:
-        check_rejoins(original, own)
-        assert all(properties(tu, "x-client") == properties(original, "x-client") for _, tu in own)
-        if own[0][1].get("segtype") == "paragraph":
-            assert len(own) == 1
-            whole.append(number)
-        else:
-            check_pairing(drawn, own)
-    except AssertionError:
-        print(f"Paragraph {number} came out wrong: {drawn.xml[:2000]}", file=sys.stderr)
-        raise
-assert not pieces
+
+def check_row(row, original, own):
+    [(_, tu)] = own
+    source, *targets = map(text_of, tu.iter("seg"))
+    assert (row["source"], row["target"]) == (as_cell(source), as_cell("\n".join(targets)))
+    assert (row["id"], row["client"]) == (original.tu.get("tuid", ""), original.client or "")
+    assert int(row["line"]) == original.line
+    assert row["reason"] == original.drawn.obstacle if original.drawn.obstacle else row["reason"]
+
+
+def check_run(client_property=None, client=None):
+    archives = drawing.archives(COUNT)
+    for archive in archives:
+        pathlib.Path(archive.name).write_bytes(archive.bytes())
+    command = [os.environ["PROGRAM"], *(archive.name for archive in archives)]
+    command += "-a lists -o out.tmx -r report.csv".split()
+    command += ["--client-property", client_property] if client_property else []
+    subprocess.run(command + (["--client", client] if client else []), check=True)
+    assert all(pathlib.Path(archive.name).read_bytes() == archive.bytes() for archive in archives)
+
+    kinds = [client_property] if client_property else ["x-client", "client"]
+    originals = read_originals(archives, kinds, client)
+    pieces, whole = read_pieces(originals), []
+    with open("report.csv", encoding="utf-8-sig", newline="") as file:
+        rows = [((row["file"], int(row["paragraph"])), row) for row in csv.DictReader(file)]
+    row_at = dict(rows)
+    for where, original in originals.items():
+        own = sorted(pieces[where], key=lambda piece: piece[0]["piece"])
+        try:
+            assert own
+            check_places(original, own)
+            check_rejoins(original, own)
+            if own[0][1].get("segtype") == "paragraph":
+                whole.append(where)
+                check_row(row_at[where], original, own)
+            else:
+                check_pairing(original.drawn, own)
+        except Exception:
+            print(f"{where} came out wrong: {original.drawn.xml[:2000]}", file=sys.stderr)
+            raise
+    assert [where for where, _ in rows] == whole
+
+    # Of the paragraphs in two languages with no stray tag, a twentieth have a translation that's
+    # unrelated or blank, and few others should stay whole. The long document isn't one of them.
+    plain = {at for at, own in originals.items() if own.drawn.obstacle in [None, drawing.BLANK]}
+    assert len(plain) * 0.04 < len(plain.intersection(whole)) < len(plain) * 0.1, len(whole)
+    assert max(map(len, pieces.values())) >= 1_999
+
 
 csv.field_size_limit(sys.maxsize)
-with open("report.csv", encoding="utf-8-sig", newline="") as file:
-    assert [int(row["paragraph"]) for row in csv.DictReader(file)] == whole
-
-# A twentieth of the translations are unrelated or blank, and few others should stay whole unless
-# they have a stray tag.
-plain = [at for at, drawn in enumerate(paragraphs, 1) if "partner" not in (drawn.obstacle or "")]
-assert len(plain) * 0.04 < len(set(plain) & set(whole)) < len(plain) * 0.1, len(whole)
+os.makedirs("lists", exist_ok=True)
+for name in ["en", "de", "fr"]:
+    pathlib.Path(f"lists/{name}.txt").write_text("Dr.\n")
+check_run()
+check_run(client="Acme")
+check_run(client_property="x-owner", client=" Bolt & Sons ")
