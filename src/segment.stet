@@ -107,27 +107,37 @@ pub fn plain_text(tokens: [Token]) -> Text {
   text
 }
 
-// Whether a token has to be inside a piece's body. Other tags can be left out at a piece's edges,
-// since those that cover its text are carried in. An empty pair, such as a bookmark, covers none.
-fn is_content(tokens: [Token], at: Size) -> Bool {
-  match tokens[at] {
-    :char(c) => not c.is_space()
-    :placeholder(_) => true
-    :open(tag) => tokens.get(at + 1) == :close(tag)
-    :close(tag) => tokens.get(at - 1) == :open(tag)
-  }
-}
-
-// Where the content starts and ends.
+// Where the content starts and ends, which is all that has to be inside a piece's body. Tags can be
+// left out at a piece's edges, since those that cover its text are carried in. But an empty pair,
+// such as a bookmark, covers none, so it's content too.
 fn content_range(tokens: [Token]) -> (Size, Size) {
   claim result.0 <= result.1 <= tokens.size
   claim every token in tokens[..result.0] { token.is_tag() or token.is_space() }
   claim every token in tokens[result.1..] { token.is_tag() or token.is_space() }
 
-  var start: Size = 0, end: Size = tokens.size
-  while start < end and not is_content(tokens, start) { start += 1 }
-  while start < end and not is_content(tokens, end - 1) { end -= 1 }
-  (start, end)
+  var start: Size = tokens.size, end: Size = 0
+  var opened_at = Map<Size, Size>(), tags_since: Size = 0
+  for at, token in tokens {
+    if not token.is_tag() { tags_since = at + 1 }
+    first = match token {
+      :char(c) if c.is_space() => continue
+      :char(_) | :placeholder(_) => at
+      :open(tag) => {
+        opened_at[tag] = at
+        continue
+      }
+      :close(tag) => {
+        opened = opened_at.get(tag) else continue
+        if opened < tags_since { continue }
+        opened
+      }
+    }
+
+    start = min(start, first)
+    end = at + 1
+  }
+
+  (start, max(start, end))
 }
 
 fn without_tags(tokens: [Token]) -> List<Token> {

@@ -31,6 +31,12 @@ test "placeholders and empty pairs are kept" {
   expect cut_at_bars("One.<1/>| <2></2>Two.<3></3>") == "[One.<1/>] [<2></2>Two.<3></3>]"
 }
 
+test "empty pairs that overlap are kept at a piece's edges" {
+  expect cut_at_bars("<1><2></1></2>One.<3><4></3></4>| Two.")
+    == "[<1><2></1></2>One.<3><4></3></4>] [Two.]"
+  expect cut_at_bars("<1>One.<2></1></2>") == "[<1>One.<2></1></2>]"
+}
+
 test "unbalanced tags make no segment" {
   expect Segment.of(tokens_of(each("<1>a", "a</1>", "</1><1>", "<1>a</2>", "<1></1></1>"))) is none
 }

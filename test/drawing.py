@@ -72,12 +72,17 @@ class Tags:
         return self.closers.pop(self.rng.randrange(len(self.closers)) if self.may_overlap else -1)
 
     def maybe_mark(self):
-        """A placeholder or a bookmark."""
+        """A placeholder, a bookmark or two bookmarks that overlap."""
         roll = self.rng.random()
-        if roll > 0.015:
+        if roll > 0.02:
             return ""
         begin, end = self.pair()
-        return f"<ph>picture {self.number}</ph>" if roll < 0.01 else begin + end
+        if roll < 0.01:
+            return f"<ph>picture {self.number}</ph>"
+        if roll < 0.015 or not self.may_overlap:
+            return begin + end
+        other_begin, other_end = self.pair()
+        return begin + other_begin + end + other_end
 
 
 def segment(sentences, seed, stray=""):
