@@ -5,7 +5,8 @@
   translation tools import and export.
 - **What if a paragraph's tags are already unbalanced in the archive?** Nobody can tell how far such
   formatting reaches, so the paragraph stays whole and is reported. The tag without a partner is
-  written as `<it>`, which is TMX's element for that, so every `<bpt>` still has its `<ept>`.
+  written as `<it>`, which is TMX's element for that, so every `<bpt>` still has its `<ept>`. A tag
+  inside another's code, as in a footnote, needs its partner inside that same code.
 - **Do two paragraphs with no client belong to the same client?** We assume not, so their pairs are
   never combined.
 - **Does "pairs never cross" apply to the order of the output file?** We take it to be about the two

@@ -38,27 +38,33 @@ fn Builder.add_nodes(edit self, nodes: [Node]) {
 }
 
 fn Builder.add_element(edit self, element: Element) {
+  if element.name is "bpt" | "ept" | "ph" | "it" | "ut" or element.children.is_empty() {
+    return @add_code(with_strays_isolated(element))
+  }
+
   tag = @tags.size
+  @tags.push(:around(Element { name: element.name, attributes: element.attributes }))
+  @tokens.push(:open(tag))
+  @add_nodes(element.children)
+  @tokens.push(:close(tag))
+}
+
+// Adds an element that holds none of the segment's text.
+fn Builder.add_code(edit self, take element: Element) {
   if element.name == "bpt" {
     // It counts as isolated until its partner turns up.
     @waiting.get_or_insert(id_of(element), [])
-      .push(Waiting { begin: element, tag, at: @tokens.size })
-    @add_alone(isolated(element, "begin"))
+      .push(Waiting { begin: element, tag: @tags.size, at: @tokens.size })
+    @add_alone(isolated(element))
   } else if element.name == "ept" {
     @add_end(element)
-  } else if element.name is "ph" | "it" | "ut" or element.children.is_empty() {
-    @add_alone(element)
   } else {
-    @tags.push(:around(Element { name: element.name, attributes: element.attributes }))
-    @tokens.push(:open(tag))
-    @add_nodes(element.children)
-    @tokens.push(:close(tag))
+    @add_alone(element)
   }
 }
 
 fn Builder.add_end(edit self, end: Element) {
-  partner =
-    @waiting.get_or_insert(id_of(end), []).pop() else return @add_alone(isolated(end, "end"))
+  partner = @waiting.get_or_insert(id_of(end), []).pop() else return @add_alone(isolated(end))
   @tags[partner.tag] = :paired(partner.begin, end)
   @tokens[partner.at] = :open(partner.tag)
   @tokens.push(:close(partner.tag))
@@ -69,15 +75,50 @@ fn Builder.add_alone(edit self, take element: Element) {
   @tags.push(:alone(element))
 }
 
-fn isolated(element: Element, position: Str) -> Element {
+// The <it> that stands for a <bpt> or an <ept> with no partner.
+fn isolated(take element: Element) -> Element {
   var attributes = element.attributes.filter((name, _) => name != "i")
-  attributes["pos"] = position
-  Element { name: "it", attributes, children: element.children }
+  attributes["pos"] = if element.name == "bpt" { "begin" } else { "end" }
+  Element { name: "it", attributes, children: take element.children }
+}
+
+// A tag's code may hold a <sub>, such as a footnote. The tags in there need their partners there.
+fn with_strays_isolated(take element: Element) -> Element {
+  var strays = Set<Size>(), waiting = Map<Text, List<Size>>()  // Elements are known by offset.
+  for inner in element.descendants() {
+    if inner.name is not "bpt" | "ept" { continue }
+    edit begins = waiting.get_or_insert(id_of(inner), [])
+    if inner.name == "bpt" {
+      begins.push(inner.offset)
+    } else if begins.pop() is none {
+      strays.add(inner.offset)
+    }
+  }
+
+  for _, begins in waiting { strays.extend(begins) }
+  isolate(edit element, strays)
+  element
+}
+
+fn isolate(edit element: Element, offsets: Set<Size>) {
+  for edit child in element.children {
+    :element(inner) = edit child else continue
+    isolate(edit inner, offsets)
+    if offsets.has(inner.offset) { inner = isolated(inner) }
+  }
 }
 
 // Whether some formatting starts or ends with no known partner, so that it can't be carried.
 pub fn Formatted.has_unpaired_tag(self) -> Bool {
-  @tags.any(tag => tag is :alone(element) and element.name is "it" | "ut")
+  @tags.any(tag => match tag {
+    :paired(begin, end) => has_unpaired(begin) or has_unpaired(end)
+    :around(_) => false
+    :alone(element) => has_unpaired(element)
+  })
+}
+
+fn has_unpaired(element: Element) -> Bool {
+  element.name is "it" | "ut" or element.descendants().any(inner => inner.name is "it" | "ut")
 }
 
 // What a tag shares with its counterpart in the other language: TMX's x, or else its code.

@@ -46,6 +46,21 @@ test "tags inside a footnote get numbers of their own" {
       + `<bpt i="2"></bpt><ept i="2"></ept><bpt i="3"></bpt><ept i="3"></ept>`
 }
 
+test "a tag in a footnote needs its partner in the same footnote" {
+  content = `<ph><sub><bpt i="1">(</bpt></sub></ph><ph><sub><hi><ept i="1">)</ept></hi></sub></ph>`
+  expect rewritten([content])[0]
+    == `<ph><sub><it pos="begin">(</it></sub></ph><ph><sub><hi><it pos="end">)</it></hi></sub></ph>`
+  expect parse(content).has_unpaired_tag()
+
+  stray = each(`<bpt i="2"/>`, `<ept i="2"/>`, `<it pos="end"/>`, "<ut/>")
+  (in_begin, in_end) = each((stray, ""), ("", stray))
+  link = `<bpt i="1"><sub>` + in_begin + `</sub></bpt>a<ept i="1"><sub>` + in_end + "</sub></ept>"
+  expect parse(link).has_unpaired_tag()
+  expect rewritten([link])[0].count("<bpt") == 1 and rewritten([link])[0].count("<ept") == 1
+
+  expect not parse(`<ph><sub><bpt i="1"/><hi>a<ept i="1"/></hi></sub></ph>`).has_unpaired_tag()
+}
+
 test "tags are known by their x, or else by their code" {
   keys = parse(`<ph x="1">a</ph><ph x="1">b</ph><ph>a</ph><ph>a</ph><ph>b</ph>`).tags
     .map(tag => tag.key())

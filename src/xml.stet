@@ -206,6 +206,18 @@ pub fn Element.text(self) -> Text {
   all
 }
 
+// The elements inside it at any depth, in the order that they start.
+pub fn Element.descendants(self) -> List<read Element> {
+  var all = List<read Element>()
+  for child in @children {
+    :element(inner) = child else continue
+    all.push(inner)
+    all.append(inner.descendants())
+  }
+
+  all
+}
+
 pub fn Element.source(self) -> Text {
   var out = ""
   add_element(edit out, @name, @attributes, @children)

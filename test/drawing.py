@@ -104,6 +104,7 @@ def stray_tag():
         '<ept i="0">&lt;/u&gt;</ept>',
         '<it pos="begin">&lt;u&gt;</it>',
         "<ut>{\\b}</ut>",
+        '<ph>footnote<sub><bpt i="0">&lt;u&gt;</bpt>See above.</sub></ph>',
     ])
 
 

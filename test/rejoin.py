@@ -65,7 +65,7 @@ def runs(seg):
                 walk(child)
                 open_tags.remove(child)
             else:
-                add("", (child.tag, child.get("pos"), child.text))
+                add("", (child.tag, child.get("pos"), "".join(child.itertext())))
             add(child.tail)
 
     walk(seg)
