@@ -58,6 +58,6 @@
   That includes an `x-client` that `--client-property` passed over.
 - A cell of the report that a spreadsheet might run as a formula gets a `'` in front.
 - An archive that isn't well-formed TMX, or nests more than 200 elements deep, stops the run before
-  anything is written. So does naming an archive twice.
+  anything is written. So does naming an archive twice, by any path or link.
 - Existing outputs are replaced, the report first. If saving the pairs then fails, the report is newer
   than they are.

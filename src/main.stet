@@ -52,11 +52,14 @@ fn read_input(path: Path, name: Str, options: Options) -> Text {
 }
 
 fn read_archives(options: Options) -> List<Archive> {
-  var archives = List<Archive>(), names = Set<Text>()
+  var archives = List<Archive>(), seen = Set<(Int, Int)>()
   for file in options.archives {
     name = file.text()
-    if names.has(name) { fail Failure.unusable("{name} is given twice") }
-    names.add(name)
+    if io.stat(file.path()) is some(stat) {
+      if seen.has((stat.device, stat.inode)) { fail Failure.unusable("{name} is given twice") }
+      seen.add((stat.device, stat.inode))
+    }
+
     archives.push(Archive { name, text: read_input(file.path(), name, options) })
   }
 

@@ -185,6 +185,7 @@ test "bad input is refused before anything is written" with scenarios {
   with_tool(() => {
     expect run_command("missing {command}") == refusal(2, "missing: no such file or folder")
     expect run_command("archive.tmx {command}") == refusal(2, "archive.tmx is given twice")
+    expect run_command("{command} ./archive.tmx") == refusal(2, "./archive.tmx is given twice")
     write_file("bad", "<tmx><body>\n<tu></body>")
     expect run_command("{command} bad") == refusal(1, "bad:2:5: expected </tu>")
     write_file("bad", [0xe9])
