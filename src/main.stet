@@ -3,6 +3,7 @@ import cli
 import io
 import scan
 import system
+import unicode
 import ./abbreviations { Abbreviations }
 import ./archive { ClientRule, Paragraph }
 import ./export
@@ -19,7 +20,7 @@ data Options {
 }
 
 type Archives = List<cli.File> where it.size > 0, "needs at least one file"
-type Name = Text where not it.is_blank(), "can't be blank"
+type Name = Text where not unicode.trim(it).is_empty(), "can't be blank"
 
 Options is cli.Cli {
   archives as "ARCHIVE",
@@ -36,7 +37,8 @@ type Failure = damaged(Text) | unusable(Text) | write_failed(Text)
 type Archive { name: Text, text: Text }
 
 fn client_rule(options: Options) -> ClientRule {
-  var rule = ClientRule { fallback: options.client?.trim() }
+  var rule = ClientRule {}
+  if options.client is some(name) { rule.fallback = unicode.trim(name) }
   if options.client_property is some(kind) { rule.properties = [kind] }
   rule
 }

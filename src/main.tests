@@ -48,6 +48,7 @@ test "a client's pairs are combined across files, and --client fills in for a mi
       ("", 3),
       ("--client Bolt", 2),
       ("--client Acme", 1),
+      ("--client Acme\u{a0}", 1),
       ("--client-property x-owner --client Bolt", 1),
     ] {
       expect run_command("a b -a lists -o out.tmx -r report.csv {options}").exit_code == 0
@@ -186,6 +187,7 @@ test "bad input is refused before anything is written" with scenarios {
     expect run_command("missing {command}") == refusal(2, "missing: no such file or folder")
     expect run_command("archive.tmx {command}") == refusal(2, "archive.tmx is given twice")
     expect run_command("{command} ./archive.tmx") == refusal(2, "./archive.tmx is given twice")
+    expect run_command("{command} --client \u{a0}").exit_code == 2
     write_file("bad", "<tmx><body>\n<tu></body>")
     expect run_command("{command} bad") == refusal(1, "bad:2:5: expected </tu>")
     write_file("bad", [0xe9])

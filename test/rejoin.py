@@ -320,4 +320,4 @@ for name in ["en", "de", "fr"]:
     pathlib.Path(f"lists/{name}.txt").write_text("Dr.\n")
 check_run()
 check_run(client="Acme")
-check_run(client_property="x-owner", client=" Bolt & Sons ")
+check_run(client_property="x-owner", client=" Bolt & Sons\u00a0")
