@@ -68,6 +68,19 @@ pub spec fn joined_formatting(pieces: [Piece]) -> [(Token, [Size]?)] {
   joined_formatting(pieces[..pieces.size - 1]) + formatting([], last.body.tokens)
 }
 
+// Whether the piece has the wording and the formatting of just this stretch of the tokens.
+pub spec fn Piece.holds(self, tokens: [Token], start: Int, end: Int) -> Bool {
+  0 <= start <= end <= tokens.size
+    and @wording() == wording(tokens[start..end])
+    and open_after([], tokens[..start]) is some(open)
+    and formatting([], @body.tokens) == formatting(open, tokens[start..end])
+}
+
+// Where part `n` starts, if the tokens are cut at these positions. After the last comes their end.
+pub spec fn part_start(tokens: [Token], cuts: [Size], n: Int) -> Int {
+  if n <= 0 { 0 } else if n <= cuts.size { cuts[n - 1] } else { tokens.size }
+}
+
 // Updates the open tags for each token. Returns false if one closes a tag that isn't open.
 fn follow_tags(edit open: List<Size>, tokens: [Token]) -> Bool {
   claim result == (open_after(old open, tokens) is not none)
@@ -185,9 +198,17 @@ pub fn Segment.cut(self, cuts: [Size]) -> List<Piece> {
   claim joined(result) == wording(@tokens)
   claim joined_formatting(result) == formatting([], @tokens)
   claim every piece in result { piece.has_only_space_outside() }
+  claim every n, piece in result {
+    piece.holds(@tokens, part_start(@tokens, cuts, n), part_start(@tokens, cuts, n + 1))
+  }
 
   var pieces = List<Piece>(), open = List<Size>(), start: Size = 0
-  for end in cuts {
+  for at, end in cuts {
+    invariant pieces.size == at and start == part_start(@tokens, cuts, at)
+    invariant every n, piece in pieces {
+      piece.holds(@tokens, part_start(@tokens, cuts, n), part_start(@tokens, cuts, n + 1))
+    }
+
     invariant start <= @tokens.size and open_after([], @tokens[..start]) == open
     invariant joined(pieces) == wording(@tokens[..start])
     invariant joined_formatting(pieces) == formatting([], @tokens[..start])

@@ -3,7 +3,7 @@ import ./abbreviations { Abbreviations }
 import ./align { LengthRatio }
 import ./evidence { Sentence }
 import ./inline { Formatted }
-import ./segment { Piece, joined, joined_formatting }
+import ./segment { Piece, joined, joined_formatting, part_start }
 import ./sentences
 import ./words { words_of }
 
@@ -21,6 +21,12 @@ pub data Split { source: List<Piece>, target: List<Piece> }
 type Sentences { all: List<Sentence>, cuts: List<Size> }
 
 fn find_sentences(text: Formatted, abbreviations: Abbreviations) -> Sentences {
+  // The lengths that the alignment goes by are those of the text between the cuts.
+  claim result.all.size == result.cuts.size + 1
+  claim every n, piece in text.segment.cut(result.cuts) {
+    result.all[n].length == evidence.length_of(piece.body.tokens)
+  }
+
   tokens = text.segment.tokens
   words = words_of(tokens)
   starts = sentences.later_starts(words, abbreviations)
@@ -38,9 +44,13 @@ fn find_sentences(text: Formatted, abbreviations: Abbreviations) -> Sentences {
 // Returns the cuts that are left when the sentences are taken in groups of these sizes.
 fn Sentences.cuts_between(self, group_sizes: [Size]) -> List<Size> {
   claim result.size == max(group_sizes.size - 1, 0)
+  claim every n, cut in result { @cuts.get(group_sizes[..n + 1].sum() - 1) == cut }
 
   var cuts = List<Size>(), taken = 0
   for index, size in group_sizes {
+    invariant taken == group_sizes[..index].sum() and cuts.size == max(index - 1, 0)
+    invariant every n, cut in cuts { @cuts.get(group_sizes[..n + 1].sum() - 1) == cut }
+
     if index > 0 { cuts.push(@cuts[taken - 1]) }
     taken += size
   }
@@ -59,6 +69,26 @@ pub spec fn restores(pieces: [Piece], text: Formatted) -> Bool {
     and every piece in pieces { piece.has_only_space_outside() }
 }
 
+// Whether there's a piece for each group, which holds that group's sentences and no others.
+spec fn Sentences.are_grouped(self, text: Formatted, sizes: [Size], pieces: [Piece]) -> Bool {
+  tokens = text.segment.tokens
+  pieces.size == sizes.size and every n, piece in pieces {
+    piece.holds(
+      tokens,
+      part_start(tokens, @cuts, sizes[..n].sum()),
+      part_start(tokens, @cuts, sizes[..n + 1].sum()),
+    )
+  }
+}
+
+// Cuts the text into groups of its sentences.
+fn Sentences.group(self, text: Formatted, sizes: [Size]) -> List<Piece> {
+  proved require sizes.sum() == @cuts.size + 1
+  claim @are_grouped(text, sizes, result) and restores(result, text)
+
+  text.segment.cut(@cuts_between(sizes))
+}
+
 // Fails with an Obstacle or a Doubt if the paragraph has to stay whole.
 pub fn split(
   source: Formatted,
@@ -72,6 +102,23 @@ pub fn split(
     restores(result.source, source) and restores(result.target, target)
   }
 
+  // Piece n of each language holds just the sentences that step n of the alignment matched.
+  spec originals = find_sentences(source, source_abbreviations)
+  spec translations = find_sentences(target, target_abbreviations)
+  claim if succeeds {
+    align.align(originals.all, translations.all, ratio) returns steps
+      and originals.are_grouped(source, steps.map(step => step.source), result.source)
+      and translations.are_grouped(target, steps.map(step => step.target), result.target)
+  }
+
+  // Nothing but an obstacle or a doubt keeps a paragraph whole.
+  claim fails
+    == (is_blank(source)
+      or is_blank(target)
+      or source.has_unpaired_tag()
+      or target.has_unpaired_tag()
+      or align.align(originals.all, translations.all, ratio) fails _)
+
   if is_blank(source) or is_blank(target) { fail Obstacle.blank }
   if source.has_unpaired_tag() or target.has_unpaired_tag() { fail Obstacle.unpaired_tag }
 
@@ -79,7 +126,7 @@ pub fn split(
   theirs = find_sentences(target, target_abbreviations)
   shapes = align.align(ours.all, theirs.all, ratio)
   Split {
-    source: source.segment.cut(ours.cuts_between(shapes.map(shape => shape.source))),
-    target: target.segment.cut(theirs.cuts_between(shapes.map(shape => shape.target))),
+    source: ours.group(source, shapes.map(shape => shape.source)),
+    target: theirs.group(target, shapes.map(shape => shape.target)),
   }
 }
