@@ -95,12 +95,34 @@ fn numbers_disagree(source: [Sentence], target: [Sentence]) -> Bool {
     and not ours.any(number => has_anchor(target, number))
 }
 
+// Whether pair `n` of an alignment has believable lengths, and numbers that don't disagree.
+spec fn is_believable(
+  shapes: [Shape],
+  n: Int,
+  source: [Sentence],
+  target: [Sentence],
+  ratio: LengthRatio,
+) -> Bool {
+  shape = shapes.get(n) else return false
+  source_at = shapes[..n].sum(earlier => earlier.source)
+  target_at = shapes[..n].sum(earlier => earlier.target)
+  if not (0 <= source_at <= source.size - shape.source) { return false }
+  if not (0 <= target_at <= target.size - shape.target) { return false }
+  ours = source[source_at..source_at + shape.source]
+  theirs = target[target_at..target_at + shape.target]
+  not (ratio.deviation(ours, theirs) > max_deviation or numbers_disagree(ours, theirs))
+}
+
 // Returns the shape of each pair, in order. Fails with a Doubt.
 pub fn align(source: [Sentence], target: [Sentence], ratio: LengthRatio) -> List<Shape> {
   claim if succeeds {
     result.sum(shape => shape.source) == source.size
       and result.sum(shape => shape.target) == target.size
       and every shape in result { shape is :one_to_one | :one_to_two | :two_to_one }
+  }
+
+  claim if succeeds {
+    every n in 0..result.size { is_believable(result, n, source, target, ratio) }
   }
 
   // No search could succeed, and it would read the few long sentences again for each short one.
@@ -142,8 +164,16 @@ fn doubt_about_pairs(
   shared: Set<Anchor>,
   ratio: LengthRatio,
 ) -> Doubt? {
+  claim if result is none {
+    every n in 0..shapes.size { is_believable(shapes, n, source, target, ratio) }
+  }
+
   var met = Set<Anchor>(), source_at: Size = 0, target_at: Size = 0
-  for shape in shapes {
+  for at, shape in shapes {
+    invariant source_at == shapes[..at].sum(earlier => earlier.source)
+    invariant target_at == shapes[..at].sum(earlier => earlier.target)
+    invariant every n in 0..at { is_believable(shapes, n, source, target, ratio) }
+
     step = Step { shape, source: source_at, target: target_at }
     (ours, theirs) = (sources_in(step, source), targets_in(step, target))
     if ratio.deviation(ours, theirs) > max_deviation { return :lengths }

@@ -26,6 +26,11 @@ test "a short sentence that may have been left out isn't taken for a join" {
 
 test "a translation of the wrong length isn't convincing" {
   expect by_length([100], [40]) fails :lengths
+
+  // Here pairing the two is still the cheapest alignment, so only the limit refuses it.
+  expect by_length([100], [50]) fails :lengths
+  expect by_length([60, 100], [60, 50]) fails :lengths
+  expect by_length([100], [55]) == [:one_to_one]
 }
 
 test "an anchor settles a tie" {
