@@ -1,11 +1,16 @@
 // Converts between the inline elements of a TMX <seg> and a segment's tags.
+part writing
+
 import ./segment { Segment, Token }
 import ./xml { Element, Node }
 
+pub type Partners { begin: Element, end: Element }
+  claim @begin.name == "bpt" and @end.name == "ept" and id_of(@begin) == id_of(@end)
+
 pub type Tag =
-  | paired(begin: Element, end: Element)  // <bpt> and <ept>
-  | around(Element)                       // <hi>, without its children
-  | alone(Element)                        // <ph>, <it> and <ut>
+  | paired(Partners)
+  | around(Element)  // <hi>, without its children
+  | alone(Element)   // <ph>, <it> and <ut>
 
 // The segment's tokens refer to `tags` by position.
 pub data Formatted { segment: Segment, tags: List<Tag> }
@@ -18,6 +23,9 @@ type Builder {
   tags: List<Tag> = [],
   waiting: Map<Text, List<Waiting>> = Map(),  // by id
 }
+  claim every id, all in @waiting {
+    every each in all { each.begin.name == "bpt" and id_of(each.begin) == id }
+  }
 
 fn id_of(element: Element) -> Text { element.attributes.get("i") else "" }
 
@@ -64,8 +72,10 @@ fn Builder.add_code(edit self, take element: Element) {
 }
 
 fn Builder.add_end(edit self, end: Element) {
+  proved require end.name == "ept"
+
   partner = @waiting.get_or_insert(id_of(end), []).pop() else return @add_alone(isolated(end))
-  @tags[partner.tag] = :paired(partner.begin, end)
+  @tags[partner.tag] = :paired(Partners { begin: partner.begin, end })
   @tokens[partner.at] = :open(partner.tag)
   @tokens.push(:close(partner.tag))
 }
@@ -111,7 +121,7 @@ fn isolate(edit element: Element, offsets: Set<Size>) {
 // Whether some formatting starts or ends with no known partner, so that it can't be carried.
 pub fn Formatted.has_unpaired_tag(self) -> Bool {
   @tags.any(tag => match tag {
-    :paired(begin, end) => has_unpaired(begin) or has_unpaired(end)
+    :paired(both) => has_unpaired(both.begin) or has_unpaired(both.end)
     :around(_) => false
     :alone(element) => has_unpaired(element)
   })
@@ -124,58 +134,9 @@ fn has_unpaired(element: Element) -> Bool {
 // What a tag shares with its counterpart in the other language: TMX's x, or else its code.
 pub fn Tag.key(self) -> Text {
   match self {
-    :paired(element, _) | :around(element) | :alone(element) => {
+    :paired(Partners { begin: element, .. }) | :around(element) | :alone(element) => {
       if element.attributes.get("x") is some(link) { return "x {link}" }
       "{element.name} {element.attributes.get("type") else ""} {element.text()}"
     }
   }
-}
-
-// Numbers the tags of one pair from 1, so that a pair is the same wherever in a paragraph it stood.
-// An i joins a <bpt> to its <ept> within a language, and an x joins tags across languages.
-pub type PairWriter { ids: Map<(Size, Text), Int> = Map(), links: Map<Text, Int> = Map() }
-
-pub fn PairWriter.new() -> PairWriter { PairWriter {} }
-
-// Returns what goes inside one language's <seg>.
-pub fn PairWriter.write(edit self, segment: Segment, tags: [Tag]) -> Text {
-  @ids.clear()
-  var out = ""
-  for token in segment.tokens {
-    match token {
-      :char(c) => xml.add_char(edit out, c)
-      :open(tag) | :placeholder(tag) => match tags[tag] {
-        :paired(element, _) | :alone(element) => out.add(@renumbered(element, tag).source())
-        :around(element) =>
-          xml.add_start(edit out, element.name, @renumbered(element, tag).attributes)
-      }
-      :close(tag) => match tags[tag] {
-        :paired(_, end) => out.add(@renumbered(end, tag).source())
-        :around(element) => out.add("</{element.name}>")
-        :alone(_) => panic("a placeholder is never closed")
-      }
-    }
-  }
-
-  out
-}
-
-// A tag's code may hold a <sub> with tags of its own, which share the segment's numbers.
-fn PairWriter.renumbered(edit self, take element: Element, tag: Size) -> Element {
-  if element.name is "bpt" | "ept" {
-    next = @ids.size + 1
-    id = @ids.get_or_insert((tag, id_of(element)), next)
-    element.attributes["i"] = "{id}"
-  }
-
-  if edit element.attributes.get("x") is some(link) {
-    next = @links.size + 1
-    link = "{@links.get_or_insert(link, next)}"
-  }
-
-  for edit child in element.children {
-    if edit child is :element(inner) { inner = @renumbered(inner, tag) }
-  }
-
-  element
 }

@@ -224,6 +224,12 @@ pub fn Element.source(self) -> Text {
   out
 }
 
+pub fn Element.start_tag(self) -> Text {
+  var out = ""
+  add_start(edit out, @name, @attributes)
+  out
+}
+
 pub fn add_element(edit out: Text, name: Str, attributes: Attributes, children: [Node]) {
   add_start(edit out, name, attributes)
   for child in children {
@@ -250,8 +256,21 @@ pub fn add_start(edit out: Text, name: Str, attributes: Attributes) {
   out.push('>')
 }
 
+// How a character is written as text.
+pub spec fn escaped(c: Char) -> [u8] {
+  match c {
+    '<' => "&lt;".bytes
+    '>' => "&gt;".bytes
+    '&' => "&amp;".bytes
+    '\r' => "&#13;".bytes
+    else => if is_allowed(c) { "{c}".bytes } else { "\u{fffd}".bytes }
+  }
+}
+
 // Only a name from the command line can have a character that XML doesn't allow.
 pub fn add_char(edit out: Text, c: Char) {
+  claim out.bytes == (old out).bytes + escaped(c)
+
   match c {
     '<' => out.add("&lt;")
     '>' => out.add("&gt;")
