@@ -33,8 +33,20 @@ pub type Owner = client(Text) | unknown(Size)
 
 pub data Key { owner: Owner, pair: Pair }
 
+pub data Filing { key: Key, occurrence: Occurrence }
+
 // The entries are in the order of their first occurrences.
-pub type Memory { pub readonly entries: Map<Key, List<Occurrence>> }
+pub type Memory {
+  pub readonly entries: Map<Key, List<Occurrence>>,
+  pub readonly filings: ProofOnly<List<Filing>>,  // all that was ever added, in order
+}
+  // The entries hold each occurrence that was added, once, and no other.
+  claim every key: Key {
+    identical(
+      @entries.get(key) else [],
+      @filings.filter(filing => filing.key == key).map(filing => filing.occurrence),
+    )
+  }
   // A client's entry holds only that client's work, and work with no client is never combined.
   claim every key, occurrences in @entries {
     match key.owner {
@@ -44,7 +56,7 @@ pub type Memory { pub readonly entries: Map<Key, List<Occurrence>> }
     }
   }
 
-pub fn Memory.new() -> Memory { Memory { entries: Map() } }
+pub fn Memory.new() -> Memory { Memory { entries: Map(), filings: proof_only([]) } }
 
 fn Memory.owner_for(self, occurrence: Occurrence) -> Owner {
   if occurrence.origin.client is some(name) { :client(name) } else { :unknown(@entries.size) }
@@ -58,6 +70,9 @@ pub fn Memory.add(edit self, pair: Pair, occurrence: Occurrence) {
     other == home or @entries.get(other) == (old @entries).get(other)
   }
 
+  claim identical(@filings, old @filings + [Filing { key: home, occurrence }])
+
   key = Key { owner: @owner_for(occurrence), pair }
+  @filings = proof_only(@filings + [Filing { key, occurrence }])
   @entries.get_or_insert(key, []).push(occurrence)
 }

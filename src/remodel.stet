@@ -5,9 +5,9 @@ import ./align { LengthRatio }
 import ./archive { Paragraph, Side }
 import ./evidence { length_of }
 import ./inline { PairWriter }
-import ./memory { Half, Memory, Occurrence, Origin, Pair, Place }
+import ./memory { Filing, Half, Memory, Occurrence, Origin, Pair, Place }
 import ./report { Report }
-import ./segment { Piece, Segment, plain_text }
+import ./segment { Piece, Segment, plain_text, text_in }
 import ./split { Obstacle, Split }
 
 // The ratios are by source and target language.
@@ -64,21 +64,97 @@ pub fn Outcome.add(edit self, file: Str, paragraph: Paragraph, aligner: Aligner)
     @report.add(file, paragraph, reason)
     whole: List<List<Piece>> =
       paragraph.sides.map(side => [Piece { before: [], body: side.text.segment, after: [] }])
-    return @add_pieces(file, paragraph, whole, is_whole: true)
+    return add_pieces(edit @memory, file, paragraph, whole, is_whole: true)
   }
 
   @sentence_pairs += found.source.size
-  @add_pieces(file, paragraph, [found.source, found.target], is_whole: false)
+  add_pieces(edit @memory, file, paragraph, [found.source, found.target], is_whole: false)
+}
+
+// Whether the origin has the paragraph's client, and its notes, properties and attributes.
+spec fn is_origin_of(origin: Origin, paragraph: Paragraph) -> Bool {
+  origin.client == paragraph.client
+    and identical(origin.metadata, paragraph.metadata)
+    and identical(origin.sides, paragraph.sides.map(side => side.metadata))
+}
+
+// Whether the pair has piece `n` of each of the paragraph's languages.
+spec fn is_pair_of(pair: Pair, paragraph: Paragraph, pieces: [List<Piece>], n: Int) -> Bool {
+  pair.halves.size == paragraph.sides.size and every at, side in paragraph.sides {
+    pair.halves[at].language == side.language
+      and pieces.get(at)?.get(n) is some(piece)
+      and inline.spells(pair.halves[at].content, piece.body, side.text.tags)
+  }
+}
+
+spec fn is_text_of(text: Text?, piece: Piece?) -> Bool {
+  found = piece else return text is none
+  text is some(given) and given.bytes == text_in(found.body.tokens)
+}
+
+// Whether the place is that of piece `n`, with its neighbors and the whitespace around it.
+spec fn is_place_of(place: Place, pieces: [List<Piece>], n: Int) -> Bool {
+  sources = pieces.first() else return false
+  place.piece == n + 1
+    and place.pieces == sources.size
+    and is_text_of(place.previous, sources.get(n - 1))
+    and is_text_of(place.next, sources.get(n + 1))
+    and place.space_before.size == pieces.size
+    and place.space_after.size == pieces.size
+    and every at, side in pieces {
+      side.get(n) is some(piece)
+        and place.space_before[at].bytes == text_in(piece.before)
+        and place.space_after[at].bytes == text_in(piece.after)
+    }
+}
+
+// Whether these are the filings of the paragraph's pieces: each once, and in order.
+spec fn are_filings_of(
+  filings: [Filing],
+  file: Str,
+  paragraph: Paragraph,
+  pieces: [List<Piece>],
+  is_whole: Bool,
+) -> Bool {
+  every n, filing in filings {
+    place = filing.occurrence.place
+    filing.key.pair.is_whole == is_whole
+      and place.file == file
+      and place.paragraph == paragraph.number
+      and place.id == paragraph.id
+      and is_origin_of(filing.occurrence.origin, paragraph)
+      and is_pair_of(filing.key.pair, paragraph, pieces, n)
+      and is_place_of(place, pieces, n)
+  }
+}
+
+fn pair_at(paragraph: Paragraph, pieces: [List<Piece>], index: Size, is_whole: Bool) -> Pair {
+  claim is_pair_of(result, paragraph, pieces, index) and result.is_whole == is_whole
+
+  var writer = PairWriter.new(), halves = List<Half>()
+  for at, side in paragraph.sides {
+    content = writer.write(pieces[at][index].body, side.text.tags)
+    halves.push(Half { language: side.language, content })
+  }
+
+  Pair { is_whole, halves }
 }
 
 // `pieces` has a list for each of the paragraph's sides.
-fn Outcome.add_pieces(
-  edit self,
+fn add_pieces(
+  edit memory: Memory,
   file: Str,
   paragraph: Paragraph,
   pieces: [List<Piece>],
   is_whole: Bool,
 ) {
+  proved require pieces.size == paragraph.sides.size
+  proved require every side in pieces { side.size == pieces[0].size }
+  spec earlier = (old memory).filings
+  claim memory.filings.size == earlier.size + pieces[0].size
+  claim identical(memory.filings[..earlier.size], earlier)
+  claim are_filings_of(memory.filings[earlier.size..], file, paragraph, pieces, is_whole)
+
   origin = Frozen.of(Origin {
     client: paragraph.client,
     metadata: paragraph.metadata,
@@ -87,11 +163,9 @@ fn Outcome.add_pieces(
 
   sources = pieces[0].map(piece => plain_text(piece.body.tokens))
   for index in 0..sources.size {
-    var writer = PairWriter.new(), halves = List<Half>()
-    for at, side in paragraph.sides {
-      content = writer.write(pieces[at][index].body, side.text.tags)
-      halves.push(Half { language: side.language, content })
-    }
+    invariant memory.filings.size == earlier.size + index
+    invariant identical(memory.filings[..earlier.size], earlier)
+    invariant are_filings_of(memory.filings[earlier.size..], file, paragraph, pieces, is_whole)
 
     place = Place {
       file,
@@ -105,7 +179,7 @@ fn Outcome.add_pieces(
       space_after: pieces.map(side => plain_text(side[index].after)),
     }
 
-    @memory.add(Pair { is_whole, halves }, Occurrence { origin, place })
+    memory.add(pair_at(paragraph, pieces, index, is_whole), Occurrence { origin, place })
   }
 }
 

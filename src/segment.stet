@@ -111,7 +111,14 @@ pub fn Segment.of(take tokens: List<Token>) -> Segment? {
   if follow_tags(edit open, tokens) and open.is_empty() { Segment { tokens } } else { none }
 }
 
+// The characters, in UTF-8.
+pub spec fn text_in(tokens: [Token]) -> [u8] {
+  tokens.flat_map(token => if token is :char(c) { "{c}".bytes } else { [] })
+}
+
 pub fn plain_text(tokens: [Token]) -> Text {
+  claim result.bytes == text_in(tokens)
+
   var text = ""
   for token in tokens {
     if token is :char(c) { text.push_char(c) }
