@@ -30,6 +30,25 @@ pub fn Survey.languages(self) -> Set<Text> {
 pub data Aligner { survey: Survey, abbreviations: Map<Text, Abbreviations> }
 
 fn Aligner.split(self, paragraph: Paragraph) -> Split {
+  claim if succeeds {
+    paragraph.sides.size == 2
+      and result.source.size == result.target.size > 0
+      and split.restores(result.source, paragraph.sides[0].text)
+      and split.restores(result.target, paragraph.sides[1].text)
+  }
+
+  // It's `split` that decides, with each language's own abbreviations.
+  claim if paragraph.sides is [first, second]
+      and @survey.ratios.get((first.language, second.language)) is some(usual)
+      and @abbreviations.get(first.language) is some(ours)
+      and @abbreviations.get(second.language) is some(theirs) {
+    if split.split(first.text, second.text, ours, theirs, usual) returns decided {
+      succeeds and identical(result, decided)
+    } else {
+      fails
+    }
+  }
+
   [source, target] = paragraph.sides else fail Obstacle.not_two_languages
   ratio = @survey.ratios.get((source.language, target.language))
     else panic("every paragraph was surveyed")
@@ -43,17 +62,56 @@ fn Aligner.split(self, paragraph: Paragraph) -> Split {
 }
 
 pub type Outcome {
-  pub memory: Memory,
-  pub report: Report,
-  pub paragraphs: Size,
-  pub sentence_pairs: Size,
+  pub readonly memory: Memory,
+  pub readonly report: Report,
+  pub readonly paragraphs: Size,
+  pub readonly sentence_pairs: Size,
 }
+  // The report lists the paragraphs that stayed whole, each once, and no others.
+  claim @report.rows.map(row => (row.file, row.paragraph))
+    == @memory.filings
+      .filter(filing => filing.key.pair.is_whole)
+      .map(filing => (filing.occurrence.place.file, filing.occurrence.place.paragraph))
+  // The memory has a first piece for every paragraph.
+  claim @paragraphs == @memory.filings.count(filing => filing.occurrence.place.piece == 1)
+  claim @sentence_pairs == @memory.filings.count(filing => not filing.key.pair.is_whole)
 
 pub fn Outcome.new() -> Outcome {
   Outcome { memory: Memory.new(), report: Report.new(), paragraphs: 0, sentence_pairs: 0 }
 }
 
 pub fn Outcome.add(edit self, file: Str, paragraph: Paragraph, aligner: Aligner) {
+  // Nothing that was filed before is lost.
+  spec earlier = (old self).memory.filings
+  claim @paragraphs == old @paragraphs + 1 and @memory.filings.size > earlier.size
+  claim identical(@memory.filings[..earlier.size], earlier)
+
+  // A paragraph that aligns is filed as its pairs, and isn't reported.
+  claim if aligner.split(paragraph) returns pairs {
+    @report.rows == old @report.rows
+      and are_filings_of(
+        @memory.filings[earlier.size..],
+        file,
+        paragraph,
+        [pairs.source, pairs.target],
+        is_whole: false,
+      )
+  }
+
+  // Any other is filed whole, and gets one row.
+  claim if aligner.split(paragraph) fails _ {
+    @report.rows.last() is some(row)
+      and @report.rows == old @report.rows + [row]
+      and row.is_about(file, paragraph)
+      and are_filings_of(
+        @memory.filings[earlier.size..],
+        file,
+        paragraph,
+        paragraph.sides.map(side => [Piece { before: [], body: side.text.segment, after: [] }]),
+        is_whole: true,
+      )
+  }
+
   @paragraphs += 1
   found = aligner.split(paragraph) catch e {
     reason = match e {
@@ -108,6 +166,20 @@ spec fn is_place_of(place: Place, pieces: [List<Piece>], n: Int) -> Bool {
     }
 }
 
+spec fn is_filing_of(
+  filing: Filing,
+  file: Str,
+  paragraph: Paragraph,
+  pieces: [List<Piece>],
+  n: Int,
+) -> Bool {
+  place = filing.occurrence.place
+  (place.file, place.paragraph, place.id) == (file, paragraph.number, paragraph.id)
+    and is_place_of(place, pieces, n)
+    and is_origin_of(filing.occurrence.origin, paragraph)
+    and is_pair_of(filing.key.pair, paragraph, pieces, n)
+}
+
 // Whether these are the filings of the paragraph's pieces: each once, and in order.
 spec fn are_filings_of(
   filings: [Filing],
@@ -116,15 +188,8 @@ spec fn are_filings_of(
   pieces: [List<Piece>],
   is_whole: Bool,
 ) -> Bool {
-  every n, filing in filings {
-    place = filing.occurrence.place
-    filing.key.pair.is_whole == is_whole
-      and place.file == file
-      and place.paragraph == paragraph.number
-      and place.id == paragraph.id
-      and is_origin_of(filing.occurrence.origin, paragraph)
-      and is_pair_of(filing.key.pair, paragraph, pieces, n)
-      and is_place_of(place, pieces, n)
+  pieces.all(side => side.size == filings.size) and every n, filing in filings {
+    is_filing_of(filing, file, paragraph, pieces, n) and filing.key.pair.is_whole == is_whole
   }
 }
 
@@ -165,7 +230,9 @@ fn add_pieces(
   for index in 0..sources.size {
     invariant memory.filings.size == earlier.size + index
     invariant identical(memory.filings[..earlier.size], earlier)
-    invariant are_filings_of(memory.filings[earlier.size..], file, paragraph, pieces, is_whole)
+    invariant every n, filing in memory.filings[earlier.size..] {
+      is_filing_of(filing, file, paragraph, pieces, n) and filing.key.pair.is_whole == is_whole
+    }
 
     place = Place {
       file,
@@ -184,7 +251,7 @@ fn add_pieces(
 }
 
 pub fn Outcome.summary(self) -> Text {
-  whole = @report.rows
+  whole = @report.rows.size
   combined = @sentence_pairs + whole - @memory.entries.size
   """
     Paragraphs read: {@paragraphs}
