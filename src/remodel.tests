@@ -1,4 +1,5 @@
 import csv
+import ./memory { Place }
 import ./samples { archive_of, unit }
 
 fn remodeled(units: [Text]) -> Outcome {
