@@ -2,7 +2,7 @@
 import scan
 import unicode
 import ./inline { Formatted }
-import ./xml { Attributes, Element }
+import ./xml { Attributes, Element, Node }
 
 // What the archive says about a paragraph or one of its languages, to be passed on to the pieces.
 // `details` holds its <prop> and <note> elements, as XML.
@@ -31,7 +31,7 @@ pub const occurrence_property = "x-occurrence"
 pub data ClientRule { properties: List<Text> = [client_property, "client"], fallback: Text? = none }
 
 // What a paragraph takes from its file unless it says otherwise.
-type Defaults { source_language: Text?, clients: Set<Text>, attributes: Attributes }
+type Defaults { source_language: Text?, client: Text?, attributes: Attributes }
 
 // Decodes UTF-8, or UTF-16 with a byte-order mark, and turns line endings into LF as XML requires.
 // Returns none rather than replace a character.
@@ -77,11 +77,12 @@ pub fn each_paragraph<E>(text: Str, rule: ClientRule, visit: fn(Paragraph) fails
 }
 
 fn defaults_of(root: Element, header: Element, rule: ClientRule) -> Defaults {
+  claim result.client == rule.client_of(header, rule.fallback)
+
   var attributes = root.attributes.filter((name, _) => name.starts_with("xmlns:"))
   if header.attributes.get("datatype") is some(datatype) { attributes["datatype"] = datatype }
-  var clients = rule.clients_in(header)
-  if clients.is_empty() and rule.fallback is some(client) { clients.add(client) }
-  Defaults { source_language: header.attributes.get("srclang"), clients, attributes }
+  client = rule.client_of(header, rule.fallback)
+  Defaults { source_language: header.attributes.get("srclang"), client, attributes }
 }
 
 fn read_paragraph(
@@ -92,15 +93,32 @@ fn read_paragraph(
   number: Int,
   line: Int,
 ) -> Paragraph {
+  claim if succeeds { result.client == rule.client_of(unit, defaults.client) }
+
+  // No language is left out, and nor is a note or a property that the output doesn't rewrite.
+  spec elements = elements_among(unit.children)
+  claim if succeeds {
+    result.sides.size == elements.count(child => child.name == "tuv")
+  }
+
+  claim if succeeds {
+    every child in elements {
+      child.name == "tuv"
+        or rule.is_rewritten(child, result.client)
+        or result.metadata.details.has(child.source())
+    }
+  }
+
   if unit.name != "tu" { fail reader.error_at(unit, "expected <tu>") }
 
-  // A paragraph that names several clients doesn't belong to any one of them.
-  own_clients = rule.clients_in(unit)
-  clients = if own_clients.is_empty() { defaults.clients.keys() } else { own_clients.keys() }
-  client: Text? = if clients.size == 1 { clients[0] } else { none }
-
+  client = rule.client_of(unit, defaults.client)
   var sides = List<Side>(), details = List<Text>()
-  for child in elements_in(reader, unit) {
+  for at, child in elements_in(reader, unit) {
+    invariant sides.size == elements[..at].count(done => done.name == "tuv")
+    invariant every done in elements[..at] {
+      done.name == "tuv" or rule.is_rewritten(done, client) or details.has(done.source())
+    }
+
     if child.name == "tuv" {
       sides.push(read_side(reader, child))
     } else if not rule.is_rewritten(child, client) {
@@ -140,8 +158,14 @@ fn read_side(reader: xml.Reader, variant: Element) -> Side {
   }
 }
 
+spec fn elements_among(nodes: [Node]) -> [Element] {
+  nodes.flat_map(node => if node is :element(element) { [element] } else { [] })
+}
+
 // Text between the elements would be lost, so it's refused.
 fn elements_in(reader: xml.Reader, parent: Element) -> List<read Element> {
+  claim if succeeds { identical(result, elements_among(parent.children)) }
+
   var elements = List<read Element>()
   for child in parent.children {
     match child {
@@ -182,7 +206,32 @@ fn ClientRule.is_rewritten(self, element: Element, client: Text?) -> Bool {
     or (client is not none and (@names_client(element) or is_property(element, client_property)))
 }
 
+// Whether one of the element's properties gives this name as the client's.
+spec fn ClientRule.finds(self, parent: Element, name: Text) -> Bool {
+  not name.is_empty() and any child in parent.children {
+    child is :element(element) and @names_client(element) and unicode.trim(element.text()) == name
+  }
+}
+
+// The client of a paragraph or a header. One that names several doesn't belong to any one of them.
+fn ClientRule.client_of(self, parent: Element, inherited: Text?) -> Text? {
+  claim if every name: Text { not @finds(parent, name) } { result == inherited }
+  claim every name: Text {
+    if every other: Text { @finds(parent, other) == (other == name) } { result == name }
+  }
+
+  // Work that names a client is never taken for another's, so with two names it has no client.
+  claim every name: Text {
+    if @finds(parent, name) and result is some(client) { client == name }
+  }
+
+  names = @clients_in(parent).keys()
+  if names.is_empty() { inherited } else if names.size == 1 { names[0] } else { none }
+}
+
 fn ClientRule.clients_in(self, parent: Element) -> Set<Text> {
+  claim every name: Text { result.has(name) == @finds(parent, name) }
+
   var clients = Set<Text>()
   for child in parent.children {
     if child is :element(element) and @names_client(element) {
