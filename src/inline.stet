@@ -1,7 +1,7 @@
 // Converts between the inline elements of a TMX <seg> and a segment's tags.
 part writing
 
-import ./segment { Segment, Token }
+import ./segment { Segment, Token, text_in }
 import ./xml { Element, Node }
 
 pub type Partners { begin: Element, end: Element }
@@ -24,12 +24,30 @@ type Builder {
   waiting: Map<Text, List<Waiting>> = Map(),  // by id
 }
   claim every id, all in @waiting {
-    every each in all { each.begin.name == "bpt" and id_of(each.begin) == id }
+    every each in all {
+      each.begin.name == "bpt"
+        and id_of(each.begin) == id
+        and @tokens.get(each.at) is some(:placeholder(_) | :open(_))
+    }
   }
 
 fn id_of(element: Element) -> Text { element.attributes.get("i") else "" }
 
+// The text of a <seg>, without the code that's inside its tags.
+spec fn text_among(nodes: [Node]) -> [u8] {
+  nodes.flat_map(node => match node {
+    :text(text) => text.bytes
+    :element(element) => if element.name is "bpt" | "ept" | "ph" | "it" | "ut" {
+      []
+    } else {
+      text_among(element.children)
+    }
+  })
+}
+
 pub fn read_segment(seg: Element) -> Formatted {
+  claim text_in(result.segment.tokens) == text_among(seg.children)
+
   var builder = Builder {}
   builder.add_nodes(seg.children)
   segment = Segment.of(take builder.tokens) else panic("only tags with a partner open and close")
@@ -37,15 +55,31 @@ pub fn read_segment(seg: Element) -> Formatted {
 }
 
 fn Builder.add_nodes(edit self, nodes: [Node]) {
-  for node in nodes {
+  claim text_in(@tokens) == text_in(old @tokens) + text_among(nodes)
+
+  for at, node in nodes {
+    invariant text_in(@tokens) == text_in(old @tokens) + text_among(nodes[..at])
+
     match node {
-      :text(text) => for c in text.chars { @tokens.push(:char(c)) }
+      :text(text) => @add_text(text)
       :element(element) => @add_element(element)
     }
   }
 }
 
+fn Builder.add_text(edit self, text: Str) {
+  claim text_in(@tokens) == text_in(old @tokens) + text.bytes
+
+  for c in text.chars {
+    invariant text_in(@tokens) + _rest.bytes == text_in(old @tokens) + text.bytes
+
+    @tokens.push(:char(c))
+  }
+}
+
 fn Builder.add_element(edit self, element: Element) {
+  claim text_in(@tokens) == text_in(old @tokens) + text_among([:element(element)])
+
   if element.name is "bpt" | "ept" | "ph" | "it" | "ut" or element.children.is_empty() {
     return @add_code(with_strays_isolated(element))
   }
@@ -59,11 +93,13 @@ fn Builder.add_element(edit self, element: Element) {
 
 // Adds an element that holds none of the segment's text.
 fn Builder.add_code(edit self, take element: Element) {
+  claim text_in(@tokens) == text_in(old @tokens)
+
   if element.name == "bpt" {
     // It counts as isolated until its partner turns up.
-    @waiting.get_or_insert(id_of(element), [])
-      .push(Waiting { begin: element, tag: @tags.size, at: @tokens.size })
+    waiting = Waiting { begin: element, tag: @tags.size, at: @tokens.size }
     @add_alone(isolated(element))
+    @waiting.get_or_insert(id_of(waiting.begin), []).push(waiting)
   } else if element.name == "ept" {
     @add_end(element)
   } else {
@@ -73,6 +109,7 @@ fn Builder.add_code(edit self, take element: Element) {
 
 fn Builder.add_end(edit self, end: Element) {
   proved require end.name == "ept"
+  claim text_in(@tokens) == text_in(old @tokens)
 
   partner = @waiting.get_or_insert(id_of(end), []).pop() else return @add_alone(isolated(end))
   @tags[partner.tag] = :paired(Partners { begin: partner.begin, end })
