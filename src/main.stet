@@ -36,6 +36,10 @@ type Failure = damaged(Text) | unusable(Text) | write_failed(Text)
 
 type Archive { name: Text, text: Text }
 
+// Only `save` changes any file, and it's only called once all has been read.
+claim never uses files except [files.read, save]
+claim before io.read(_, _) { save never called }
+
 fn client_rule(options: Options) -> ClientRule {
   var rule = ClientRule {}
   if options.client is some(name) { rule.fallback = unicode.trim(name) }
@@ -116,7 +120,19 @@ fn remodel_archives(options: Options) -> Outcome {
     abbreviations[language] = read_abbreviations(language, options)
   }
 
-  aligner = Aligner { survey, abbreviations }
+  file_paragraphs(archives, rule, Aligner { survey, abbreviations })
+}
+
+fn file_paragraphs(archives: [Archive], rule: ClientRule, aligner: Aligner) -> Outcome {
+  // Each paragraph that's read is filed, once.
+  claim before Outcome.add(so_far, _, paragraph, _) {
+    last archive.read_paragraph returned found
+      and identical(found, paragraph)
+      and so_far.paragraphs == archive.read_paragraph.calls.size - 1
+  }
+
+  claim if succeeds { result.paragraphs == archive.read_paragraph.calls.size }
+
   var outcome = Outcome.new()
   each_paragraph(archives, rule, (name, paragraph) => outcome.add(name, paragraph, aligner))
   outcome
@@ -124,11 +140,33 @@ fn remodel_archives(options: Options) -> Outcome {
 
 // The report goes first, so that there are never new pairs without it.
 fn save(options: Options, outcome: Outcome) {
+  claim never uses files except [io.save_or_print]
+  claim before io.save_or_print(path, _) {
+    path == options.report.path() or path == options.out.path()
+  }
+
+  claim before export.write_tmx(memory, _) {
+    identical(memory, outcome.memory)
+      and any io.save_or_print(path, _) returned _ { path == options.report.path() }
+  }
+
   io.save_or_print(options.report.path(), add => add(outcome.report.text()))
   io.save_or_print(options.out.path(), add => export.write_tmx(outcome.memory, add))
 }
 
 fn run(options: Options) {
+  // Every file that's read was first found to be neither of the outputs.
+  claim before io.read(path, _) {
+    io.is_same_file(path, options.out.path()) returned false
+      and io.is_same_file(path, options.report.path()) returned false
+  }
+
+  claim before save(given, saved) {
+    identical(given, options) and last remodel_archives returned made and identical(made, saved)
+  }
+
+  claim if succeeds { save returned _ }
+
   outcome = remodel_archives(options) catch io.Error(e) { fail Failure.unusable("{e.unquoted()}") }
   save(options, outcome) catch e { fail Failure.write_failed("{e.unquoted()}") }
   io.print_error(outcome.summary())
