@@ -135,29 +135,30 @@ fn content_range(tokens: [Token]) -> (Size, Size) {
   claim every token in tokens[..result.0] { token.is_tag() or token.is_space() }
   claim every token in tokens[result.1..] { token.is_tag() or token.is_space() }
 
-  var start: Size = tokens.size, end: Size = 0
-  var opened_at = Map<Size, Size>(), tags_since: Size = 0
-  for at, token in tokens {
-    if not token.is_tag() { tags_since = at + 1 }
-    first = match token {
-      :char(c) if c.is_space() => continue
-      :char(_) | :placeholder(_) => at
-      :open(tag) => {
-        opened_at[tag] = at
-        continue
-      }
-      :close(tag) => {
-        opened = opened_at.get(tag) else continue
-        if opened < tags_since { continue }
-        opened
-      }
-    }
+  first = tokens.find_where(token => not (token.is_tag() or token.is_space())) else tokens.size
+  last = tokens.find_last_where(token => not (token.is_tag() or token.is_space())) else -1
+  start = empty_pairs_range(tokens[..first])?.0 else first
+  end = last + 1 + (empty_pairs_range(tokens[last + 1..])?.1 else 0)
+  (start, max(start, end))
+}
 
-    start = min(start, first)
-    end = at + 1
+// The stretch that holds every pair of tags with nothing but tags between them.
+fn empty_pairs_range(tokens: [Token]) -> (Size, Size)? {
+  claim if result is some((start, end)) { start <= end <= tokens.size }
+
+  var start: Size = tokens.size, end: Size = 0, just_opened = Map<Size, Size>()
+  for at, token in tokens {
+    match token {
+      :open(tag) => just_opened[tag] = at
+      :close(tag) => if just_opened.get(tag) is some(opened) {
+        start = min(start, opened)
+        end = at + 1
+      }
+      else => just_opened = Map()
+    }
   }
 
-  (start, max(start, end))
+  if start < end { (start, end) } else { none }
 }
 
 fn without_tags(tokens: [Token]) -> List<Token> {
