@@ -48,11 +48,11 @@ fn common_source_language(memory: Memory) -> Text {
 fn unit(key: Key, occurrences: [Occurrence]) -> Text {
   claim result.ends_with(children(key, occurrences).join("") + "</tu>\n")
 
-  var out = "", attributes = merged_attributes(occurrences.map(each => each.origin.metadata))
+  var start = "", attributes = merged_attributes(occurrences.map(each => each.origin.metadata))
   attributes["segtype"] = if key.pair.is_whole { "paragraph" } else { "sentence" }
   attributes["srclang"] = source_language(occurrences)
-  xml.add_start(edit out, "tu", attributes)
-  out + "\n" + children(key, occurrences).join("") + "</tu>\n"
+  xml.add_start(edit start, "tu", attributes)
+  "{start}\n{children(key, occurrences).join("")}</tu>\n"
 }
 
 // The elements inside a <tu>, each on its line.
@@ -92,7 +92,7 @@ fn variant(half: Half, about: [Metadata]) -> Text {
 
   var start = "  "
   xml.add_start(edit start, "tuv", merged_attributes(about))
-  start + merged_details(about).join("") + "<seg>{half.content}</seg></tuv>\n"
+  "{start}{merged_details(about).join("")}<seg>{half.content}</seg></tuv>\n"
 }
 
 fn line(element: Str) -> Text { "  {element}\n" }

@@ -70,6 +70,7 @@ fn Builder.add_nodes(edit self, nodes: [Node]) {
 fn Builder.add_text(edit self, text: Str) {
   claim text_in(@tokens) == text_in(old @tokens) + text.bytes
 
+  @tokens.reserve(text.size)
   for c in text.chars {
     invariant text_in(@tokens) + _rest.bytes == text_in(old @tokens) + text.bytes
 
