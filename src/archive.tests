@@ -53,12 +53,22 @@ test "the client comes from the paragraph, or else its file, or else the command
     == "Dax"
 }
 
+test "every body is read, even after an empty one" {
+  body = "<body><tu>{sides}</tu></body>"
+  expect paragraphs("<tmx><body/>{body}{body}</tmx>").map(paragraph => paragraph.number) == [1, 2]
+}
+
 test "what isn't TMX is refused" {
   expect problem("<p/>") == "expected <tu>"
   expect problem("<tu/>") == "a <tu> needs a <tuv>"
   expect problem("<tu><tuv><seg/></tuv></tu>") == "a <tuv> needs an xml:lang"
   expect problem("<tu><tuv lang='en'><seg/><seg/></tuv></tu>") == "a <tuv> needs one <seg>"
   expect problem("<tu><tuv lang='en'>Hi<seg/></tuv></tu>") == "<tuv> has text outside a <seg>"
+  expect paragraphs("<tmx><tu>{sides}</tu></tmx>") fails scan.ParseError {
+    message: "expected <body>",
+    ..,
+  }
+
   expect paragraphs("<html/>") fails scan.ParseError { message: "expected <tmx>", .. }
 }
 

@@ -190,6 +190,8 @@ test "bad input is refused before anything is written" with scenarios {
     expect run_command("{command} --client \u{a0}").exit_code == 2
     write_file("bad", "<tmx><body>\n<tu></body>")
     expect run_command("{command} bad") == refusal(1, "bad:2:5: expected </tu>")
+    write_file("bad", archive_of([unit("", "<hi>".repeat(300), "")]))
+    expect run_command("{command} bad") == refusal(1, "bad: its elements are nested too deeply")
     write_file("bad", [0xe9])
     expect run_command("{command} bad")
       == refusal(1, "bad isn't UTF-8, or UTF-16 with a byte-order mark")

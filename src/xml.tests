@@ -17,10 +17,10 @@ test "a document with every part of the syntax" {
     <!DOCTYPE a SYSTEM "a.dtd" [ <!ENTITY e "x"> ]>
     <!-- first -->
     <a b = 'it"s' c="1&#9;2
-    3">&lt;&#xe9;&#233;<!-- gone --><![CDATA[<&>]]><d/> &amp;&apos;</a >
+    3">&lt;&#xe9;&#233;<!-- gone --><![CDATA[<&>]]><d/> &amp;&apos;&quot;</a >
     """
   expect parse(document).source()
-    == `<a b="it&#34;s" c="1&#9;2 3">&lt;éé&lt;&amp;&gt;<d></d> &amp;'</a>`
+    == `<a b="it&#34;s" c="1&#9;2 3">&lt;éé&lt;&amp;&gt;<d></d> &amp;'"</a>`
 }
 
 test "damage is reported with its line" {

@@ -22,3 +22,8 @@ code=0
 "$PROGRAM" archive.tmx -a abbreviations -o link.tmx -r report.csv 2> err || code=$?
 test "$code" = 2
 grep -q "is an input" err
+
+code=0
+"$PROGRAM" archive.tmx link.tmx -a abbreviations -o out.tmx -r report.csv 2> err || code=$?
+test "$code" = 2
+grep -q "link.tmx is given twice" err
