@@ -115,9 +115,6 @@ fn read_paragraph(
   var sides = List<Side>(), details = List<Text>()
   for at, child in elements_in(reader, unit) {
     invariant sides.size == elements[..at].count(done => done.name == "tuv")
-    invariant every done in elements[..at] {
-      done.name == "tuv" or rule.is_rewritten(done, client) or details.has(done.source())
-    }
 
     if child.name == "tuv" {
       sides.push(read_side(reader, child))

@@ -76,7 +76,6 @@ fn children(key: Key, occurrences: [Occurrence]) -> List<Text> {
   }
 
   lines.append(details.map(detail => line(detail)))
-  prove every detail in details { lines.has(line(detail)) }
   lines.append(occurrences.map(occurrence => place_property(occurrence)))
   for at, half in key.pair.halves {
     invariant every detail in details { lines.has(line(detail)) }

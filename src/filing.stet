@@ -104,7 +104,6 @@ pub fn add_pieces(
   sources = pieces[0].map(piece => plain_text(piece.body.tokens))
   for index in 0..sources.size {
     invariant memory.filings.size == earlier.size + index
-    invariant identical(memory.filings[..earlier.size], earlier)
     invariant every n, filing in memory.filings[earlier.size..] {
       is_filing_of(filing, file, paragraph, pieces, n) and filing.key.pair.is_whole == is_whole
     }

@@ -213,6 +213,8 @@ pub fn Segment.cut(self, cuts: [Size]) -> List<Piece> {
   var pieces = List<Piece>(), open = List<Size>(), start: Size = 0
   for at, end in cuts {
     invariant pieces.size == at and start == part_start(@tokens, cuts, at)
+
+    // Each piece so far holds just its own stretch, and together they hold all up to `start`.
     invariant every n, piece in pieces {
       piece.holds(@tokens, part_start(@tokens, cuts, n), part_start(@tokens, cuts, n + 1))
     }

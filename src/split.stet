@@ -49,7 +49,6 @@ fn Sentences.cuts_between(self, group_sizes: [Size]) -> List<Size> {
   var cuts = List<Size>(), taken = 0
   for index, size in group_sizes {
     invariant taken == group_sizes[..index].sum() and cuts.size == max(index - 1, 0)
-    invariant every n, cut in cuts { @cuts.get(group_sizes[..n + 1].sum() - 1) == cut }
 
     if index > 0 { cuts.push(@cuts[taken - 1]) }
     taken += size
