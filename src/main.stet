@@ -36,8 +36,8 @@ type Failure = damaged(Text) | unusable(Text) | write_failed(Text)
 
 type Archive { name: Text, text: Text }
 
-// Only `save` changes any file, and it's only called once all has been read.
-claim never uses files except [files.read, save]
+// Only `io.read` reads a file. Only `save` changes one, and it's called after all has been read.
+claim never uses files except [io.read, io.list_names, io.stat, io.is_same_file, io.is_within, save]
 claim before io.read(_, _) { save never called }
 
 fn client_rule(options: Options) -> ClientRule {
