@@ -21,7 +21,8 @@
 
 ## Rules that must always hold
 1. Joining a paragraph's pieces gives me back its exact wording, in both languages.
-2. Pairs never cross: a paragraph's pieces come in the same order in both languages.
+2. Pairs never cross: a paragraph's pieces come in the same order in both languages, and each holds
+   the sentences that were matched with its partner's.
 3. Every piece has balanced tags, and every word keeps the formatting that it had.
 4. Two pairs are combined only if they're identical and belong to the same client.
 5. A paragraph that doesn't align convincingly stays whole, and the report tells me about it.
@@ -40,12 +41,13 @@
   pair's lengths are far apart, if a pair has numbers on both sides and none in common, if a shared
   number, name or tag never meets its counterpart, or if another alignment is nearly as good.
 - A paragraph also stays whole if a side is blank, if it isn't in exactly two languages, or if it has
-  an `<it>` or a `<ut>`. A paragraph of one sentence is judged like any other.
+  an `<it>` or a `<ut>`, even in a footnote. A paragraph of one sentence is judged like any other.
 - The usual ratio of two languages' lengths is learned from all the archives in a run, so a
   borderline paragraph may be judged differently in another run.
 - The source language is the paragraph's `srclang`, or else the header's, or else the first one.
 - Only TMX's inline elements are formatting. HTML that's stored as plain text is wording.
-- The whitespace between two pieces loses its formatting. Tags are numbered afresh in each pair.
+- The whitespace between two pieces loses its formatting, but a pair of tags with only tags between
+  them, such as a bookmark, is kept. Tags are numbered afresh in each pair.
 - Pairs are identical if their languages, text and tags are. A whole paragraph is never combined with
   a sentence pair.
 - Clients' names are compared exactly, apart from whitespace around them. A paragraph that names

@@ -49,20 +49,43 @@ language. A paragraph that stayed whole is in the same file, with `segtype="para
 
 ## How far to trust it
 
-Proved for every input, of the step that cuts a paragraph and the step that combines pairs:
-- Both languages get the same number of pieces. Joined in order, they give back the paragraph's exact
-  wording, and only whitespace is left outside them.
-- Every piece closes each tag that it opens, and no other. Every character but whitespace has the
-  tags around it that it had before.
-- An entry never holds the work of two clients, or different pairs. Work with no client is never
-  combined, and adding a pair loses no earlier one.
+**Proved for every input,** from a paragraph's parsed XML to the text of its entries:
+- *Reading.* A paragraph has as many languages as it has `<tuv>`s, and reading a `<seg>` keeps all of
+  its text, in order. A paragraph or a header that names one client gets that one. With several it
+  gets none, and with none it gets what it inherits.
+- *Cutting.* Both languages are cut just where the chosen alignment says, so piece n of one holds the
+  sentences that were matched with piece n of the other. Joined in order, the pieces give back the
+  exact wording, and only whitespace is left outside them.
+- *Tags.* Every piece closes each tag that it opens, and no other. Every character but whitespace has
+  the tags around it that it had before. A piece's characters and tags are each written once, in
+  order, and a `<bpt>` and its `<ept>` share an `i` that the piece's other tags don't have.
+- *Filing.* Every paragraph that's read is filed once: as pairs of piece n with piece n if it aligns,
+  and otherwise whole. Each pair has its piece number, neighbors and whitespace, and its paragraph's
+  number and client. The report gets a row for a paragraph exactly when it stays whole.
+- *Combining.* Pairs share an entry exactly when they're identical and have the same client. Work
+  with no client is never combined, and no occurrence is lost or repeated.
+- *Export.* Each entry is written once, with its client, its text in each language, its places, and
+  its paragraphs' notes and properties, apart from those that the tool rewrites.
+- *Files.* Only `--report` and `--out` are written, in that order, and only after each input was found
+  to be neither of them. This assumes that nobody moves the files during a run.
 
-Checked on every paragraph: a pair is one sentence to one, or one to two.
+**Checked on every paragraph:** its tags balance once the strays are set aside. A pair is one sentence
+to one, or one to two, its lengths are within the limit, and its numbers don't disagree.
 
-Only tested: reading and writing the files, which includes pairing the pieces by position and finding
-the client; finding sentence ends; choosing and judging an alignment; the report; that no input is
-overwritten; and that a crash never leaves half a file of pairs. test/rejoin.py checks the rules
-again on the written files, with independent parsers.
+**Where the proofs stop.** They don't rule out a panic. All of this is only tested:
+- Decoding and parsing the XML, finding each `<tu>`, and turning inline elements into tags.
+- Which language is the source, which properties name a client or are rewritten, and that a paragraph
+  inherits from its own file's header and then from `--client`.
+- Finding sentence ends, including initials. Measuring lengths, finding numbers, choosing an
+  alignment, and the other reasons for keeping a paragraph whole.
+- That empty pairs of tags are kept, the `x` numbers, and the tags inside a footnote.
+- How an element, a place or a report's row is spelled as XML, JSON or CSV. The header, the
+  attributes, each language's own notes, and the file name and line that are recorded.
+- That a crash never leaves half a file of pairs.
+
+test/rejoin.py checks the rules again on the written files, with independent parsers. It draws several
+archives in up to three languages, with overlapping, unpaired and mid-word tags, notes, and clients
+from paragraphs, headers and options. It also checks which sentences were paired.
 
 The alignment doesn't understand either language. On paragraphs made from real software translations
 into German, French and Japanese, 89 to 97% were aligned correctly, under 1% wrongly, and the rest
