@@ -81,7 +81,7 @@ to one, or one to two, its lengths are within the limit, and its numbers don't d
 - That empty pairs of tags are kept, the `x` numbers, and the tags inside a footnote.
 - How an element, a place or a report's row is spelled as XML, JSON or CSV. The header, the
   attributes, each language's own notes, and the file name and line that are recorded.
-- That a crash never leaves half a file of pairs.
+- That every entry and row then reaches its file, and that a crash never leaves half a file of pairs.
 
 test/rejoin.py checks the rules again on the written files, with independent parsers. It draws several
 archives in up to three languages, with overlapping, unpaired and mid-word tags, notes, and clients
