@@ -58,6 +58,18 @@ test "a client's pairs are combined across files, and --client fills in for a mi
   })
 }
 
+test "clients that are named beside one language's text are kept apart" with scenarios {
+  with_tool(() => {
+    units = ["Acme", "Bolt"].map(client => {
+      unit("", "Yes.", "Ja.").replace("<seg>Ja", "<prop type='client'>{client}</prop><seg>Ja")
+    })
+
+    write_file("archive.tmx", archive_of(units))
+    expect run_command("{command} --client Cork").exit_code == 0
+    expect output().count("<tu ") == 2 and not output().contains("Cork")
+  })
+}
+
 test "a region's list adds to its language's" with scenarios {
   with_tool(() => {
     write_file("lists/de_CH.txt", "Fr.")
