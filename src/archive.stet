@@ -203,10 +203,17 @@ fn ClientRule.is_rewritten(self, element: Element, client: Text?) -> Bool {
     or (client is not none and (@names_client(element) or is_property(element, client_property)))
 }
 
-// Whether one of the element's properties gives this name as the client's.
-spec fn ClientRule.finds(self, parent: Element, name: Text) -> Bool {
+// Whether one of the element's own properties gives this name as the client's.
+spec fn ClientRule.gives(self, parent: Element, name: Text) -> Bool {
   not name.is_empty() and any child in parent.children {
     child is :element(element) and @names_client(element) and unicode.trim(element.text()) == name
+  }
+}
+
+// Whether the name is given wherever TMX allows a property: in the element or a <tuv> of it.
+spec fn ClientRule.finds(self, parent: Element, name: Text) -> Bool {
+  @gives(parent, name) or any child in parent.children {
+    child is :element(side) and side.name == "tuv" and @gives(side, name)
   }
 }
 

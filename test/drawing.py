@@ -128,6 +128,10 @@ def prop(kind, value):
     return f'<prop type="{kind}">{escape(value)}</prop>'
 
 
+def client():
+    return prop(rng.choice(CLIENT_TYPES), rng.choice(CLIENTS))
+
+
 def details():
     """Notes and properties, from so few that the paragraphs of a combined pair may share some."""
     choices = [
@@ -146,13 +150,14 @@ def attributes(**choices):
 def unit(sides, has_stray):
     children = details() + [prop("x-occurrence", "stale")] * (rng.random() < 0.05)
     for _ in range(rng.choice([0, 0, 1, 1, 1, 2])):
-        children.append(prop(rng.choice(CLIENT_TYPES), rng.choice(CLIENTS)))
+        children.append(client())
     rng.shuffle(children)
     seed = rng.random()
     for language, sentences in sides.items():
         content = segment(sentences, seed, stray_tag() if language == has_stray else "")
         start = f'<tuv xml:lang="{language}"{attributes(changeid=rng.choice("ABC"))}>'
-        children += [start, *details(), f"<seg>{content}</seg></tuv>"]
+        named = [client()] * (rng.random() < 0.05)
+        children += [start, *details(), *named, f"<seg>{content}</seg></tuv>"]
     about = attributes(
         tuid=f"p{rng.randrange(99)}", srclang=rng.choice(list(sides)), creationid=rng.choice("ABC")
     )

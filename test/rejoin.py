@@ -149,7 +149,7 @@ def sides(tu):
 
 def client_of(tu, header, kinds, fallback):
     for parent in [tu, header]:
-        if names := {name.strip() for name in properties(parent, *kinds)} - {""}:
+        if names := {name.strip() for name in properties(parent.iter(), *kinds)} - {""}:
             return names.pop() if len(names) == 1 else None
     return fallback and fallback.strip()
 
