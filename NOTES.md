@@ -56,8 +56,8 @@
   first value of each attribute, such as a date.
 - Of a file's header, only the client, source language and data type are passed on. An input's own
   `x-occurrence` properties are dropped.
-- If a paragraph has a client, its own properties that name one are replaced by a single `x-client`.
-  That includes an `x-client` that `--client-property` passed over.
+- If a paragraph has a client, the properties of its `<tu>` that name one are replaced by a single
+  `x-client`. That includes an `x-client` that `--client-property` passed over.
 - A cell of the report that a spreadsheet might run as a formula gets a `'` in front.
 - An archive that isn't well-formed TMX, or nests more than 200 elements deep, stops the run before
   anything is written. So does naming an archive twice, by any path or link.

@@ -31,8 +31,9 @@ The rule has its limit: "Annex A." is still taken for an initial, and "In 1950 A
 unless a list has "A. Turing". The lists always win, so one that has `V.` or `v.` keeps "230 V." from
 ending a sentence.
 
-**Clients.** A paragraph's client is its `<prop type="x-client">` or `type="client"`, or else the
-header's, or else `--client NAME`. If your old tool used another type, give `--client-property TYPE`.
+**Clients.** A paragraph's client is its `<prop type="x-client">` or `type="client"`, in its `<tu>` or
+in one of its `<tuv>`s, or else the header's, or else `--client NAME`. If your old tool used another
+type, give `--client-property TYPE`.
 
 **The pairs.** Each has its client, its paragraph's notes and properties, and an `x-occurrence`
 property for each place where it stood:

@@ -212,8 +212,12 @@ spec fn ClientRule.gives(self, parent: Element, name: Text) -> Bool {
 
 // Whether the name is given wherever TMX allows a property: in the element or a <tuv> of it.
 spec fn ClientRule.finds(self, parent: Element, name: Text) -> Bool {
-  @gives(parent, name) or any child in parent.children {
-    child is :element(side) and side.name == "tuv" and @gives(side, name)
+  @gives(parent, name) or @is_given_in_a_side(parent.children, name)
+}
+
+spec fn ClientRule.is_given_in_a_side(self, nodes: [Node], name: Text) -> Bool {
+  any node in nodes {
+    node is :element(side) and side.name == "tuv" and @gives(side, name)
   }
 }
 
@@ -235,6 +239,22 @@ fn ClientRule.client_of(self, parent: Element, inherited: Text?) -> Text? {
 
 fn ClientRule.clients_in(self, parent: Element) -> Set<Text> {
   claim every name: Text { result.has(name) == @finds(parent, name) }
+
+  var clients = @clients_given_by(parent)
+  for at, child in parent.children {
+    invariant every name: Text {
+      clients.has(name)
+        == (@gives(parent, name) or @is_given_in_a_side(parent.children[..at], name))
+    }
+
+    if child is :element(side) and side.name == "tuv" { clients.add_all(@clients_given_by(side)) }
+  }
+
+  clients
+}
+
+fn ClientRule.clients_given_by(self, parent: Element) -> Set<Text> {
+  claim every name: Text { result.has(name) == @gives(parent, name) }
 
   var clients = Set<Text>()
   for child in parent.children {
