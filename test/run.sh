@@ -27,3 +27,11 @@ code=0
 "$PROGRAM" archive.tmx link.tmx -a abbreviations -o out.tmx -r report.csv 2> err || code=$?
 test "$code" = 2
 grep -q "link.tmx is given twice" err
+
+# Two names may turn out to be one file only once it's there. The pairs mustn't replace the report.
+ln -s new.csv new.tmx
+code=0
+"$PROGRAM" archive.tmx -a abbreviations -o new.tmx -r new.csv 2> err || code=$?
+test "$code" = 2
+grep -q "need a file each" err
+cmp "$tests/expected/report.csv" new.csv
