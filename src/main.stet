@@ -140,7 +140,7 @@ fn file_paragraphs(archives: [Archive], rule: ClientRule, aligner: Aligner) -> O
 
 // The report goes first, so that there are never new pairs without it.
 fn save(options: Options, outcome: Outcome) {
-  claim never uses files except [io.save_or_print]
+  claim never uses files except [io.save_or_print, io.is_same_file]
   claim before io.save_or_print(path, _) {
     path == options.report.path() or path == options.out.path()
   }
@@ -148,6 +148,13 @@ fn save(options: Options, outcome: Outcome) {
   claim before export.write_tmx(memory, _) {
     identical(memory, outcome.memory)
       and any io.save_or_print(path, _) returned _ { path == options.report.path() }
+  }
+
+  // The pairs never replace the report. That can only be known once the report is there.
+  claim before io.is_same_file(_, _) { io.save_or_print(options.report.path(), _) returned _ }
+  claim before io.save_or_print(_, _) {
+    io.save_or_print never called
+      or io.is_same_file(options.out.path(), options.report.path()) returned false
   }
 
   io.save_or_print(options.report.path(), add => add(outcome.report.text()))
