@@ -62,4 +62,4 @@
 - An archive that isn't well-formed TMX, or nests more than 200 elements deep, stops the run before
   anything is written. So does naming an archive twice, by any path or link.
 - Existing outputs are replaced, the report first. If saving the pairs then fails, the report is newer
-  than they are.
+  than they are. If `--out` turns out to lead to the new report, the pairs aren't saved.

@@ -68,7 +68,8 @@ language. A paragraph that stayed whole is in the same file, with `segtype="para
 - *Export.* Each entry is written once, with its client, its text in each language, its places, and
   its paragraphs' notes and properties, apart from those that the tool rewrites.
 - *Files.* Only `--report` and `--out` are written, in that order, and only after each input was found
-  to be neither of them. This assumes that nobody moves the files during a run.
+  to be neither of them. The pairs are never saved over the report. This assumes that nobody moves
+  the files during a run.
 
 **Checked on every paragraph:** its tags balance once the strays are set aside. A pair is one sentence
 to one, or one to two, its lengths are within the limit, and its numbers don't disagree.

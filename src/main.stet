@@ -34,6 +34,8 @@ Options is cli.Cli {
 // The ways that a run can fail. Each one holds the message for the user.
 type Failure = damaged(Text) | unusable(Text) | write_failed(Text)
 
+const shared_output = "--out and --report need a file each"
+
 type Archive { name: Text, text: Text }
 
 // Only `io.read` reads a file. Only `save` changes one, and it's called after all has been read.
@@ -107,7 +109,7 @@ fn each_paragraph(archives: [Archive], rule: ClientRule, visit: fn(Str, Paragrap
 
 fn remodel_archives(options: Options) -> Outcome {
   if io.is_within(options.out.path(), options.report.path()) {
-    fail Failure.unusable("--out and --report need a file each")
+    fail Failure.unusable(shared_output)
   }
 
   archives = read_archives(options)
@@ -158,6 +160,10 @@ fn save(options: Options, outcome: Outcome) {
   }
 
   io.save_or_print(options.report.path(), add => add(outcome.report.text()))
+  if io.is_same_file(options.out.path(), options.report.path()) {
+    fail Failure.unusable(shared_output)
+  }
+
   io.save_or_print(options.out.path(), add => export.write_tmx(outcome.memory, add))
 }
 
@@ -175,7 +181,7 @@ fn run(options: Options) {
   claim if succeeds { save returned _ }
 
   outcome = remodel_archives(options) catch io.Error(e) { fail Failure.unusable("{e.unquoted()}") }
-  save(options, outcome) catch e { fail Failure.write_failed("{e.unquoted()}") }
+  save(options, outcome) catch io.Error(e) { fail Failure.write_failed("{e.unquoted()}") }
   io.print_error(outcome.summary())
 }
 
