@@ -87,3 +87,10 @@ test "a paragraph that stays whole is kept as it was, and reported each time" {
     "a.tmx|5|4|p4||it isn't in exactly two languages|'=Alone.|",
   ]
 }
+
+test "a footnote whose tags cover only whitespace isn't lost" {
+  (begin, end) = (`<bpt i="1"><sub>See below.</sub></bpt>`, `<ept i="1"></ept>`)
+  outcome = remodeled([unit("Acme", "Stop.{begin} {end}Go.", "Halt.{begin} {end}Los.")])
+  expect listed(outcome.memory)
+    == ["sentence x1: Stop.{begin}{end} = Halt.{begin}{end}", "sentence x1: Go. = Los."]
+}
