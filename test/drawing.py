@@ -54,7 +54,12 @@ class Tags:
     def pair(self):
         self.number += 1
         n = self.number
-        return f'<bpt i="{n}" x="{n}">&lt;b{n}&gt;</bpt>', f'<ept i="{n}">&lt;/b{n}&gt;</ept>'
+        begin, end = f"&lt;b{n}&gt;{self.maybe_note()}", f"&lt;/b{n}&gt;{self.maybe_note()}"
+        return f'<bpt i="{n}" x="{n}">{begin}</bpt>', f'<ept i="{n}">{end}</ept>'
+
+    def maybe_note(self):
+        """Text inside a tag's code, such as a footnote."""
+        return f"<sub>Note {self.rng.random()}</sub>" if self.rng.random() < 0.05 else ""
 
     def maybe_open(self):
         roll = self.rng.random()

@@ -127,6 +127,11 @@ def bookmarks(seg):
     return found
 
 
+def notes(seg):
+    """The text that's inside the tags' codes."""
+    return {"".join(note.itertext()) for note in seg.iter("sub")}
+
+
 def is_property(element, kinds):
     return element.tag == "prop" and element.get("type").lower() in kinds
 
@@ -248,6 +253,7 @@ def check_rejoins(original, own):
         assert wording(joined) == wording(runs(seg))
         assert formatting(joined) == formatting(runs(seg))
         assert all(map(nests, parts)) or not nests(seg)
+        assert notes(seg) == set().union(*map(notes, parts))
         assert set(bookmarks(seg)) <= {tag for part in parts for tag in bookmarks(part)}
 
 
