@@ -46,8 +46,9 @@
   borderline paragraph may be judged differently in another run.
 - The source language is the paragraph's `srclang`, or else the header's, or else the first one.
 - Only TMX's inline elements are formatting. HTML that's stored as plain text is wording.
-- The whitespace between two pieces loses its formatting, but a pair of tags with only tags between
-  them, such as a bookmark, is kept. Tags are numbered afresh in each pair.
+- The whitespace around a piece loses its formatting. But a pair of tags is kept if it has only tags
+  between them, as a bookmark does, or text of its own in a `<sub>`, as a footnote does. Tags are
+  numbered afresh in each pair.
 - Pairs are identical if their languages, text and tags are. A whole paragraph is never combined with
   a sentence pair.
 - Clients' names are compared exactly, apart from whitespace around them. A paragraph that names

@@ -1,7 +1,7 @@
 // Converts between the inline elements of a TMX <seg> and a segment's tags.
 part writing
 
-import ./segment { Segment, Token, text_in }
+import ./segment { Piece, Segment, Token, text_in }
 import ./xml { Element, Node }
 
 pub type Partners { begin: Element, end: Element }
@@ -168,6 +168,30 @@ pub fn Formatted.has_unpaired_tag(self) -> Bool {
 fn has_unpaired(element: Element) -> Bool {
   element.name is "it" | "ut" or element.descendants().any(inner => inner.name is "it" | "ut")
 }
+
+// Cuts the text before each of these tokens.
+pub fn Formatted.cut(self, cuts: [Size]) -> List<Piece> { @segment.cut(cuts, @bare_footnotes()) }
+
+// The pairs of tags that cover nothing but whitespace, and have text such as a footnote in their
+// code.
+fn Formatted.bare_footnotes(self) -> Set<Size> {
+  var found = Set<Size>(), just_opened = Set<Size>()
+  for token in @segment.tokens {
+    match token {
+      :open(tag) => if @tags[tag].has_text() { just_opened.add(tag) }
+      :close(tag) => if just_opened.has(tag) { found.add(tag) }
+      else => if not token.is_space() { just_opened.clear() }
+    }
+  }
+
+  found
+}
+
+fn Tag.has_text(self) -> Bool {
+  self is :paired(both) and (has_sub(both.begin) or has_sub(both.end))
+}
+
+fn has_sub(element: Element) -> Bool { element.descendants().any(inner => inner.name == "sub") }
 
 // What a tag shares with its counterpart in the other language: TMX's x, or else its code.
 pub fn Tag.key(self) -> Text {

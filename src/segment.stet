@@ -129,17 +129,21 @@ pub fn plain_text(tokens: [Token]) -> Text {
 
 // Where the content starts and ends, which is all that has to be inside a piece's body. Tags can be
 // left out at a piece's edges, since those that cover its text are carried in. But an empty pair,
-// such as a bookmark, covers none, so it's content too.
-fn content_range(tokens: [Token]) -> (Size, Size) {
+// such as a bookmark, covers none, so it's content too. So is the start of a tag in `kept`.
+fn content_range(tokens: [Token], kept: Set<Size>) -> (Size, Size) {
   claim result.0 <= result.1 <= tokens.size
   claim every token in tokens[..result.0] { token.is_tag() or token.is_space() }
   claim every token in tokens[result.1..] { token.is_tag() or token.is_space() }
 
-  first = tokens.find_where(token => not (token.is_tag() or token.is_space())) else tokens.size
-  last = tokens.find_last_where(token => not (token.is_tag() or token.is_space())) else -1
+  first = tokens.find_where(token => is_content(token, kept)) else tokens.size
+  last = tokens.find_last_where(token => is_content(token, kept)) else -1
   start = empty_pairs_range(tokens[..first])?.0 else first
   end = last + 1 + (empty_pairs_range(tokens[last + 1..])?.1 else 0)
   (start, max(start, end))
+}
+
+fn is_content(token: Token, kept: Set<Size>) -> Bool {
+  if token is :open(tag) { kept.has(tag) } else { not (token.is_tag() or token.is_space()) }
 }
 
 // The stretch that holds every pair of tags with nothing but tags between them.
@@ -183,14 +187,14 @@ fn carry_tags(edit open: List<Size>, tokens: [Token]) -> Segment {
   Segment { tokens: opening + tokens + closing }
 }
 
-fn next_piece(edit open: List<Size>, tokens: [Token]) -> Piece {
+fn next_piece(edit open: List<Size>, tokens: [Token], kept: Set<Size>) -> Piece {
   proved require open_after(open, tokens) is not none
   claim open_after(old open, tokens) == open
   claim result.wording() == wording(tokens)
   claim formatting([], result.body.tokens) == formatting(old open, tokens)
   claim result.has_only_space_outside()
 
-  (start, end) = content_range(tokens)
+  (start, end) = content_range(tokens, kept)
   proof split_at(open, tokens, end)
   proof split_at(open, tokens[..end], start)
   _ = follow_tags(edit open, tokens[..start])
@@ -200,8 +204,9 @@ fn next_piece(edit open: List<Size>, tokens: [Token]) -> Piece {
   Piece { before: without_tags(tokens[..start]), body, after: without_tags(tokens[end..]) }
 }
 
-// Cuts the segment before each of these tokens, whose positions have to be in order.
-pub fn Segment.cut(self, cuts: [Size]) -> List<Piece> {
+// Cuts the segment before each of these tokens, whose positions have to be in order. The tags in
+// `kept` go into a piece even if they cover none of its text.
+pub fn Segment.cut(self, cuts: [Size], kept: Set<Size> = Set()) -> List<Piece> {
   claim result.size == cuts.size + 1
   claim joined(result) == wording(@tokens)
   claim joined_formatting(result) == formatting([], @tokens)
@@ -226,11 +231,11 @@ pub fn Segment.cut(self, cuts: [Size]) -> List<Piece> {
     stretch = @tokens[start..end]
     proof split_at([], @tokens, end)
     proof split_at([], @tokens[..end], start)
-    pieces.push(next_piece(edit open, stretch))
+    pieces.push(next_piece(edit open, stretch, kept))
     start = end
   }
 
   proof split_at([], @tokens, start)
-  pieces.push(next_piece(edit open, @tokens[start..]))
+  pieces.push(next_piece(edit open, @tokens[start..], kept))
   pieces
 }

@@ -23,7 +23,7 @@ type Sentences { all: List<Sentence>, cuts: List<Size> }
 fn find_sentences(text: Formatted, abbreviations: Abbreviations) -> Sentences {
   // The lengths that the alignment goes by are those of the text between the cuts.
   claim result.all.size == result.cuts.size + 1
-  claim every n, piece in text.segment.cut(result.cuts) {
+  claim every n, piece in text.cut(result.cuts) {
     result.all[n].length == evidence.length_of(piece.body.tokens)
   }
 
@@ -32,7 +32,7 @@ fn find_sentences(text: Formatted, abbreviations: Abbreviations) -> Sentences {
   starts = sentences.later_starts(words, abbreviations)
   cuts = starts.map(start => sentences.cut_before(tokens, words, start))
   var all = List<Sentence>()
-  for index, piece in text.segment.cut(cuts) {
+  for index, piece in text.cut(cuts) {
     first = if index == 0 { 0 } else { starts[index - 1] }
     end = if index == starts.size { words.size } else { starts[index] }
     all.push(Sentence.of(piece.body.tokens, words[first..end], tag => text.tags[tag].key()))
@@ -85,7 +85,7 @@ fn Sentences.group(self, text: Formatted, sizes: [Size]) -> List<Piece> {
   proved require sizes.sum() == @cuts.size + 1
   claim @are_grouped(text, sizes, result) and restores(result, text)
 
-  text.segment.cut(@cuts_between(sizes))
+  text.cut(@cuts_between(sizes))
 }
 
 // Fails with an Obstacle or a Doubt if the paragraph has to stay whole.
