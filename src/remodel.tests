@@ -94,3 +94,8 @@ test "a footnote whose tags cover only whitespace isn't lost" {
   expect listed(outcome.memory)
     == ["sentence x1: Stop.{begin}{end} = Halt.{begin}{end}", "sentence x1: Go. = Los."]
 }
+
+test "an empty <hi> doesn't cut a number in two" {
+  text = "It costs 3.<hi></hi>50 euros."
+  expect listed(remodeled([unit("Acme", text, text)]).memory) == ["sentence x1: {text} = {text}"]
+}
