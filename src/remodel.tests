@@ -99,3 +99,16 @@ test "an empty <hi> doesn't cut a number in two" {
   text = "It costs 3.<hi></hi>50 euros."
   expect listed(remodeled([unit("Acme", text, text)]).memory) == ["sentence x1: {text} = {text}"]
 }
+
+test "no kind of formatting, wherever it's put, moves a sentence's end" {
+  sentences = ["J. Lee paid 3.50 for 230 V.", "Press Ctrl+S.", "Go."]
+  text = sentences.join(" ")
+  (begin, end) = each(("<hi>", "</hi>"), (`<bpt i="1">b</bpt>`, `<ept i="1">/b</ept>`))
+  start = each(0..text.size)
+  stop = min(start + each(0, 1, 9), text.size)
+  marked = "{text[..start]}{begin}{text[start..stop]}{end}{text[stop..]}"
+
+  places = remodeled([unit("", marked, marked)]).memory.entries.values().map(all => all[0].place)
+  expect places.map(place => (place.next else "").trim()) == [sentences[1], sentences[2], ""]
+  expect places[1].previous?.trim() == sentences[0]
+}
