@@ -81,7 +81,9 @@ fn Builder.add_text(edit self, text: Str) {
 fn Builder.add_element(edit self, element: Element) {
   claim text_in(@tokens) == text_in(old @tokens) + text_among([:element(element)])
 
-  if element.name is "bpt" | "ept" | "ph" | "it" | "ut" or element.children.is_empty() {
+  // A <hi> is formatting even when it's empty. Any other empty element may stand for something.
+  is_mark = element.children.is_empty() and element.name != "hi"
+  if element.name is "bpt" | "ept" | "ph" | "it" | "ut" or is_mark {
     return @add_code(with_strays_isolated(element))
   }
 
