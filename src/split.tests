@@ -64,3 +64,7 @@ test "a paragraph whose sentences changed places stays whole" {
 test "a paragraph with no translation stays whole" {
   expect pairs("Hello.", each("", " ", "<1> </1>")) fails Obstacle.blank
 }
+
+test "tags or invisible characters alone aren't a translation" {
+  expect pairs("<1/>Open the lid.", each("<1/>", "\u{200b}")) fails Obstacle.blank
+}
