@@ -8,6 +8,8 @@ SPACES = [" "] * 12 + ["  ", "\n", "\t", "\u00a0", "\r\n"]
 LETTERS = {"en": "a", "de": "ä", "fr-CA": "à"}  # What each language writes for an a.
 CLIENTS = ["Acme", "Acme", " Acme\u00a0", "acme", "Bolt & Sons", " "]
 CLIENT_TYPES = ["x-client", "x-client", "Client", "x-owner"]
+# What a side with no translation may still hold.
+LEFTOVERS = ["<ph>picture</ph>", "<hi/>", "<hi>\u00a0</hi>", "\u200b", "\u200f", "\u00ad", "\ufeff"]
 NOT_TWO_LANGUAGES = "it isn't in exactly two languages"
 BLANK = "one of its languages has no text"
 UNPAIRED_TAG = "a formatting tag has no partner"
@@ -94,7 +96,9 @@ def segment(sentences, seed, stray=""):
     """Joins the words with odd whitespace and tags, and puts the stray tag before one of them."""
     tags, out = Tags(seed), [rng.choice(["", "", " "])]
     words = [word for words in sentences for word in words]
-    stray_at = rng.randrange(len(words)) if words else None
+    if not words:
+        return "".join(out + rng.sample(LEFTOVERS, rng.randint(0, 3)))
+    stray_at = rng.randrange(len(words))
     for at, word in enumerate(words):
         middle = tags.rng.randint(1, 6)
         out += [stray if at == stray_at else "", tags.maybe_mark(), tags.maybe_open()]

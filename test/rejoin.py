@@ -95,7 +95,7 @@ def events(element):
     found = [None] if element.text else []
     for child in element:
         if child.tag == "hi":
-            found += [("open", child), *events(child), ("close", child)]
+            found += [("open", child.get("type")), *events(child), ("close", child.get("type"))]
         elif child.tag in ["bpt", "ept"]:
             found.append(("open" if child.tag == "bpt" else "close", child.text.strip("</>")))
         else:
