@@ -40,8 +40,9 @@
 - A paragraph stays whole if its best alignment needs anything but one to one or one to two, if a
   pair's lengths are far apart, if a pair has numbers on both sides and none in common, if a shared
   number, name or tag never meets its counterpart, or if another alignment is nearly as good.
-- A paragraph also stays whole if a side is blank, if it isn't in exactly two languages, or if it has
-  an `<it>` or a `<ut>`, even in a footnote. A paragraph of one sentence is judged like any other.
+- A paragraph also stays whole if a side has only whitespace, tags and invisible characters, if it
+  hasn't exactly two `<tuv>`s, or if it has an `<it>` or a `<ut>`, even in a footnote. A paragraph of
+  one sentence is judged like any other.
 - The usual ratio of two languages' lengths is learned from all the archives in a run, so a
   borderline paragraph may be judged differently in another run.
 - The source language is the paragraph's `srclang`, or else the header's, or else the first one.

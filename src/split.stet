@@ -1,4 +1,5 @@
 // Turns a paragraph and its translation into sentence pairs.
+import unicode
 import ./abbreviations { Abbreviations }
 import ./align { LengthRatio }
 import ./evidence { Sentence }
@@ -57,8 +58,12 @@ fn Sentences.cuts_between(self, group_sizes: [Size]) -> List<Size> {
   cuts
 }
 
+// Whether it has no character that can be seen. An untranslated side may still have placeholders.
 fn is_blank(text: Formatted) -> Bool {
-  text.segment.tokens.all(token => token.is_tag() or token.is_space())
+  text.segment.tokens.all(token => {
+    :char(c) = token else return true
+    c.is_space() or unicode.is_default_ignorable(c)
+  })
 }
 
 // Whether the pieces, in order, have all of the text's wording and formatting and nothing more.
