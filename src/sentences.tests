@@ -87,6 +87,11 @@ test "Chinese and Japanese need no spaces" {
   expect split("終了します。git を使います。") == "終了します。|git を使います。"
 }
 
+test "Greek, Georgian, Burmese and technical Japanese have sentences too" {
+  check(each("Βρέχει σήμερα;|Μένουμε σπίτι.", "დღეს წვიმს.|სახლში ვრჩებით.", "မိုးရွာတယ်။|အိမ်မှာ နေမယ်။"))
+  expect split("今日は雨です．家にいます．") == "今日は雨です．|家にいます．"
+}
+
 test "tags don't hide a sentence end or an abbreviation" {
   check("<1>Stop.</1>|<2>Go.</2>|Ask <3>D</3>r<4>.</4> Lee.")
   check("Stop.<1/>|<2/>Go.<3></3>|<4></4>Run.")
