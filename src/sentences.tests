@@ -92,6 +92,37 @@ test "Greek, Georgian, Burmese and technical Japanese have sentences too" {
   expect split("今日は雨です．家にいます．") == "今日は雨です．|家にいます．"
 }
 
+fn chars_with(property: Str) -> List<Char> {
+  ranges = unicode.property_ranges(property) else panic("Unicode has this property")
+  var chars = List<Char>()
+  for range in ranges.chunks(2) {
+    for code in range[0]..=range[1] {
+      chars.push(Char.of(u32(code)) else panic("it's a character"))
+    }
+  }
+
+  chars
+}
+
+test "every stop in Unicode ends a sentence, except those that mostly do another job" {
+  missed = chars_with("Sentence_Terminal").filter(stop => not split("One{stop} Two").contains("|"))
+
+  // The Burmese comma, and the dots that stand between the parts of a name or a number.
+  expect missed == ['၊', '․', '﹒', '．']
+}
+
+test "a sentence can start with any letter, in the form that a first letter has" {
+  firsts = chars_with("Changes_When_Uppercased")
+    .filter(c => unicode.is_letter(c) and unicode.upper_char(c) != c)
+    .map(c => unicode.title_char(c))
+  expect firsts.filter(first => split("One. {first}{first}") != "One.|{first}{first}") == []
+}
+
+test "a semicolon or a wide period ends a sentence only in the script that uses it so" {
+  check("It rains; We stay.|Take the angle α; Then go.")
+  check("約翰．甘迺迪は３．５キロ歩いた。|Ｊ．Ｓ．バッハです。")
+}
+
 test "tags don't hide a sentence end or an abbreviation" {
   check("<1>Stop.</1>|<2>Go.</2>|Ask <3>D</3>r<4>.</4> Lee.")
   check("Stop.<1/>|<2/>Go.<3></3>|<4></4>Run.")
