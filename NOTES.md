@@ -34,6 +34,7 @@
 - A sentence ends at `.`, `!`, `?`, `…` or another script's stop, unless a word in lower case follows.
   A colon or a line break alone doesn't end one, and nor does the period of an initial or of a list's
   number.
+- A semicolon is a stop only after a Greek word, and a wide period `．` only after hiragana.
 - A second initial needs its period straight after it, so "Press Ctrl+S. A .txt file is saved." is cut.
 - A listed abbreviation never ends a sentence. It matches with or without its inner spaces, and with
   a capital first letter. One that's listed without a period gets one at its end.

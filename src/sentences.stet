@@ -7,10 +7,36 @@ import ./words { Word }
 // A stop in Chinese or Japanese needs no space after it.
 type Stop = spaced | unspaced
 
-table stop_of(text: Str) -> Stop? {
-  "." or "!" or "?" or "…" or "؟" or "۔" or "।" or "։" or "።" => :spaced
-  "。" or "！" or "？" => :unspaced
-  else                 => none
+// The first and last code of each range of characters that Unicode says can end a sentence.
+const terminals: List<Int> =
+  unicode.property_ranges("Sentence_Terminal") else panic("Unicode has this property")
+
+fn is_terminal(c: Char) -> Bool {
+  terminals.chunks(2).any(range => range[0] <= Int(c) <= range[1])
+}
+
+fn stop_at(words: [Word], at: Size) -> Stop? {
+  if words[at].kind != :punctuation { return none }
+  before: Str = words.get(at - 1)?.text else ""
+  match try words[at].first_char() {
+    '.' | '…' | '\u{37e}' => :spaced
+    '｡' => :unspaced
+
+    // Greek asks with a semicolon. A single letter is more likely a symbol.
+    ';' => if before.char_count() > 1 and ends_in(before, :greek) { :spaced } else { none }
+
+    // Technical Japanese uses this period. Elsewhere it's inside a name or a number.
+    '．' => if ends_in(before, :hiragana) { :unspaced } else { none }
+
+    // The Burmese comma, and more dots for names and numbers.
+    '၊' | '․' | '﹒' => none
+    c if is_terminal(c) => if unicode.char_width(c) == 2 { :unspaced } else { :spaced }
+    else => none
+  }
+}
+
+fn ends_in(text: Str, script: unicode.Script) -> Bool {
+  text.char_list().last() is some(c) and unicode.script(c) == script
 }
 
 // Returns the position of the first word of each sentence but the first.
@@ -19,7 +45,7 @@ pub fn later_starts(words: [Word], abbreviations: Abbreviations) -> List<Size> {
   while at < words.size {
     // The number of a list item isn't a sentence.
     if words[at].kind == :letters { has_letters = true }
-    stop = stop_of(words[at].text)
+    stop = stop_at(words, at)
     if stop is none or not has_letters or is_abbreviated(words, at, abbreviations) {
       at += 1
       continue
@@ -27,7 +53,7 @@ pub fn later_starts(words: [Word], abbreviations: Abbreviations) -> List<Size> {
 
     is_unspaced = stop == :unspaced
     next = skip_trailing(words, at, is_unspaced)
-    if (is_unspaced or is_parted(words, next)) and can_start(words[next..], is_unspaced) {
+    if (is_unspaced or is_parted(words, next)) and can_start(words, next, is_unspaced) {
       starts.push(next)
       has_letters = false
     }
@@ -83,7 +109,7 @@ fn skip_trailing(words: [Word], stop: Size, is_unspaced: Bool) -> Size {
 
 fn is_trailing(words: [Word], at: Size, is_unspaced: Bool) -> Bool {
   word = words[at]
-  if stop_of(word.text) is not none { return not word.follows_space or is_parted(words, at + 1) }
+  if stop_at(words, at) is not none { return not word.follows_space or is_parted(words, at + 1) }
 
   // French has a space before its closing quote. In German the same mark opens, and touches a word.
   if word.follows_space { return word.text is "»" | "›" and is_parted(words, at + 1) }
@@ -100,10 +126,11 @@ fn is_parted(words: [Word], at: Size) -> Bool {
   at >= words.size or words[at].follows_space or words[at - 1].kind == :placeholder
 }
 
-// Whether these words could begin a sentence. An unspaced stop is never an abbreviation's, so after
-// one, a word in lower case can.
-fn can_start(words: [Word], is_unspaced: Bool) -> Bool {
-  for word in words {
+// Whether a sentence could begin here. An unspaced stop is never an abbreviation's, so after one, a
+// word in lower case can begin it.
+fn can_start(words: [Word], start: Size, is_unspaced: Bool) -> Bool {
+  for at in start..words.size {
+    word = words[at]
     match word.kind {
       :letters => return is_unspaced or word.has_capital() or not starts_in_lower_case(word)
       :digits => return true
@@ -112,13 +139,16 @@ fn can_start(words: [Word], is_unspaced: Bool) -> Bool {
     }
 
     // Leave it to that stop to end the sentence.
-    if stop_of(word.text) is not none { return false }
+    if stop_at(words, at) is not none { return false }
   }
 
   false
 }
 
-fn starts_in_lower_case(word: Word) -> Bool { word.first_char() is some(c) and unicode.is_lower(c) }
+// Unicode counts Georgian letters as lower case, but no sentence has a capital.
+fn starts_in_lower_case(word: Word) -> Bool {
+  word.first_char() is some(c) and unicode.is_lower(c) and unicode.script(c) != :georgian
+}
 
 // Returns the position among the tokens at which to cut before this word. That's in the whitespace
 // if there is any, so that a bookmark or a direction mark stays with the word that it touches.
