@@ -54,6 +54,15 @@ test "languages with different scripts align" {
     ]
 }
 
+test "names and abbreviations count in Japanese and Chinese, which put no space beside them" {
+  expect pairs(
+    "Ask Anna today. Call Peter today.",
+    "今日Peterに電話。今日Annaに聞く。",
+  ) fails align.Doubt.separated
+  expect pairs("Ask the staff or Dr. Lee. Thank you.", "请询问工作人员或Dr. Lee。谢谢。")
+    == ["Ask the staff or Dr. Lee. = 请询问工作人员或Dr. Lee。", "Thank you. = 谢谢。"]
+}
+
 test "a paragraph whose sentences changed places stays whole" {
   expect pairs(
     "We open at 9 each day. We close at 5 each day.",
