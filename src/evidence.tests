@@ -18,6 +18,14 @@ test "a name is the same whatever its accents" {
   expect anchors("In Zürich, the EU") == Set.of([Anchor.name("zurich"), :name("eu")])
 }
 
+test "a name is the same whatever script without capitals touches it" {
+  name = each("Anna", "iPhone", "EU", "Zu\u{308}rich", "Москва", "Hawaiʻi")
+  neighbor = each("今日", "人々", "に", "サーバー", "에게", "ที่", "و", "ל", "को")
+  expect anchors(name).size == 1
+  expect anchors(each("{neighbor}{name}", "{name}{neighbor}", "{neighbor}{name}{neighbor}"))
+    == anchors(name)
+}
+
 test "tags and placeholders are anchors" {
   expect anchors("<1>a</1><2/>") == Set.of([Anchor.tag("t1"), :tag("t2")])
 }

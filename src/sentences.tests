@@ -71,6 +71,14 @@ test "an abbreviation matches whole words, and only with all of its words" {
   check("It's inapprox.|Take a z.|Go.")
 }
 
+test "an abbreviation or two initials may touch a script without capitals" {
+  neighbor = each("作曲家", "は", "サーバー", "작곡가", "ที่", "و")
+  check("{neighbor}{each("Dr. Lee", "No. 5", "e.g. Bach", "J. S. Bach")}.|Go.")
+
+  // One capital is no initial there, as in "vitamin C".
+  check("{neighbor}C.|Go.")
+}
+
 test "a list may have a byte-order mark, CR LF and lines with no words" {
   expect split("Ask Dr. Lee. Go.", list_text: "\u{feff}Dr.\r\n.\r\n\u{a0}\r\n")
     == "Ask Dr. Lee.|Go."
