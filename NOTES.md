@@ -36,6 +36,8 @@
   number.
 - A semicolon is a stop only after a Greek word, and a wide period `．` only after hiragana.
 - A second initial needs its period straight after it, so "Press Ctrl+S. A .txt file is saved." is cut.
+- A word ends where a script with capitals meets one without, so a Latin name or abbreviation is found
+  inside Japanese. One capital that touches such text is no initial, unless a second follows.
 - A listed abbreviation never ends a sentence. It matches with or without its inner spaces, and with
   a capital first letter. One that's listed without a period gets one at its end.
 - A paragraph stays whole if its best alignment needs anything but one to one or one to two, if a

@@ -68,13 +68,18 @@ fn is_abbreviated(words: [Word], stop: Size, abbreviations: Abbreviations) -> Bo
   words[stop].text == "." and (abbreviations.covers(words, stop) or is_initial(words, stop - 1))
 }
 
-// A capital that stands alone, as in "J. S. Bach" or "U.S.", but not the one in "20 °C", "230 V" or
-// "Ctrl+S". In the last two it's still an initial if another comes next, as in "1723 J. S. Bach".
+// A capital that stands alone, as in "J. S. Bach" or "U.S.", but not the one in "20 °C", "230 V",
+// "Ctrl+S" or "비타민C". In the last three it's still an initial if another comes next, as in
+// "1723 J. S. Bach".
 fn is_initial(words: [Word], at: Int) -> Bool {
   word = words.get(at) else return false
   if not is_lone_capital(word) { return false }
   before = words.get(at - 1) else return true
-  if is_number(before) or is_joined(words, at) { return is_capital_and_period(words, at + 2) }
+  touches_letters = before.kind == :letters and not word.follows_space
+  if is_number(before) or is_joined(words, at) or touches_letters {
+    return is_capital_and_period(words, at + 2)
+  }
+
   word.follows_space or before.text != "°"
 }
 

@@ -16,9 +16,19 @@ fn kind_of(c: Char) -> Kind {
   }
 }
 
-// A run of letters or of digits is one word, and so is each other character.
+// Whether a letter's script has capitals. It's none for an accent or the like, which any may use.
+fn is_cased(c: Char) -> Bool? {
+  match unicode.category(c) {
+    :uppercase_letter | :lowercase_letter | :titlecase_letter => true
+    :other_letter => unicode.script(c) == :latin
+    else => none
+  }
+}
+
+// A run of letters or of digits is one word, and so is each other character. A word also ends where
+// a script with capitals meets one without, since Japanese puts no space around a Latin name.
 pub fn words_of(tokens: [Token]) -> List<Word> {
-  var words = List<Word>(), follows_space = false
+  var words = List<Word>(), follows_space = false, last_cased: Bool? = none
   for start, token in tokens {
     end = start + 1
     match token {
@@ -30,9 +40,14 @@ pub fn words_of(tokens: [Token]) -> List<Word> {
       :char(c) if unicode.category(c) == :format => continue
       :char(c) => {
         kind = kind_of(c)
-        if kind == :punctuation or follows_space or words.last()?.kind != kind {
+        cased = is_cased(c)
+        changes_script = cased is some(now) and last_cased is some(before) and now != before
+        if kind == :punctuation or follows_space or words.last()?.kind != kind or changes_script {
           words.push(Word { kind, text: "", start, end, follows_space })
+          last_cased = none
         }
+
+        last_cased = cased else last_cased
 
         edit word = words[words.size - 1]
         word.text.push_char(c)
