@@ -45,6 +45,13 @@ test "other stops don't" {
   check("Wait . . .|Now go.")
 }
 
+test "a list's number stays with its item" {
+  check("Do the following:\n1. Open the lid.|2. Fill the tank.")
+  check("1. Open the lid<1/>2. Fill the tank<2/>3. Wait")
+  check("IV. Results of the study")
+  check("a. Open the lid.|b. Fill the tank.")
+}
+
 test "the period of a capital that's no initial is like any other" {
   check("Use 230 V. or less.|Open A/B.txt now.|Press Ctrl+S.<1/>|Go.")
   expect split("Use 230 V. Press Ctrl+S. Go.", list_text: "V.\ns.")
