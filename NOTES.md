@@ -34,6 +34,9 @@
 - A sentence ends at `.`, `!`, `?`, `…` or another script's stop, unless a word in lower case follows.
   A colon or a line break alone doesn't end one, and nor does the period of an initial or of a list's
   number.
+- A list's number is digits, a letter or a Roman numeral, with a period. After other words it counts
+  as one only if it's one of two that count up, and each starts a line or follows a placeholder, a
+  stop, a comma or a semicolon. The first may follow a colon too, but "Least: 1. Most: 2." is cut.
 - A semicolon is a stop only after a Greek word, and a wide period `．` only after hiragana.
 - A second initial needs its period straight after it, so "Press Ctrl+S. A .txt file is saved." is cut.
 - A word ends where a script with capitals meets one without, so a Latin name or abbreviation is found

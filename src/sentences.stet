@@ -1,8 +1,9 @@
 // Finds where a paragraph's sentences end.
 import unicode
 import ./abbreviations { Abbreviations }
+import ./lists
 import ./segment { Token }
-import ./words { Word }
+import ./words { Word, is_parted }
 
 // A stop in Chinese or Japanese needs no space after it.
 type Stop = spaced | unspaced
@@ -41,19 +42,30 @@ fn ends_in(text: Str, script: unicode.Script) -> Bool {
 
 // Returns the position of the first word of each sentence but the first.
 pub fn later_starts(words: [Word], abbreviations: Abbreviations) -> List<Size> {
+  labels = lists.labels_in(
+    words,
+    at => stop_at(words, at) is not none and not is_abbreviated(words, at, abbreviations),
+  )
   var starts = List<Size>(), has_letters = false, at: Size = 0
   while at < words.size {
-    // The number of a list item isn't a sentence.
-    if words[at].kind == :letters { has_letters = true }
+    // A number or a label isn't a sentence by itself, even if the rest of its list is elsewhere.
+    if not has_letters and words[at].kind == :letters {
+      has_letters = not lists.looks_like_label(words, at)
+    }
+
     stop = stop_at(words, at)
-    if stop is none or not has_letters or is_abbreviated(words, at, abbreviations) {
+    if stop is none
+        or not has_letters
+        or labels.has(at)
+        or is_abbreviated(words, at, abbreviations) {
       at += 1
       continue
     }
 
     is_unspaced = stop == :unspaced
     next = skip_trailing(words, at, is_unspaced)
-    if (is_unspaced or is_parted(words, next)) and can_start(words, next, is_unspaced) {
+    is_start = labels.has(next) or can_start(words, next, is_unspaced)
+    if is_start and (is_unspaced or is_parted(words, next)) {
       starts.push(next)
       has_letters = false
     }
@@ -124,11 +136,6 @@ fn is_trailing(words: [Word], at: Size, is_unspaced: Bool) -> Bool {
     :initial_punctuation => not is_unspaced and words[at - 1].kind != :placeholder
     else => c is '"' | '\'' | '*' and words[at - 1].kind != :placeholder
   }
-}
-
-// Whether there's a gap before this position. A placeholder counts, since it may be a line break.
-fn is_parted(words: [Word], at: Size) -> Bool {
-  at >= words.size or words[at].follows_space or words[at - 1].kind == :placeholder
 }
 
 // Whether a sentence could begin here. An unspaced stop is never an abbreviation's, so after one, a

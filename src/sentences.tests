@@ -269,6 +269,8 @@ test "a list's numbers end no sentence, however they're written and laid out" (s
 test "a number that isn't a list's can end a sentence" {
   check("Minimum: 1.|Default: 2.|Go.")
   check("1. Set it to 2.|Then let x = 3.|Go.")
+  check("See No. 1.|Then see No. 2.|Read § 1.|Then read § 2.|Go.")
+  check("It takes 230\nV.|It uses 60\nW.|Go.")
   check("See pages 1, 2.|Or 1, 3.|Go.")
   check("It began in\n2019.|It ended in\n2020.|That's all.")
   check("It was Henry\nIV.|He had plan b.|Go.")

@@ -5,7 +5,14 @@ import ./segment { Token }
 pub type Kind = letters | digits | punctuation | placeholder
 
 // `start` and `end` are positions among the segment's tokens.
-pub data Word { kind: Kind, text: Text, start: Size, end: Size, follows_space: Bool }
+pub data Word {
+  kind: Kind,
+  text: Text,
+  start: Size,
+  end: Size,
+  follows_space: Bool,
+  follows_line_break: Bool,
+}
 
 fn kind_of(c: Char) -> Kind {
   match unicode.category(c) {
@@ -25,16 +32,29 @@ fn is_cased(c: Char) -> Bool? {
   }
 }
 
+fn is_line_break(token: Token) -> Bool {
+  token is :char('\n' | '\r' | '\u{85}' | '\u{2028}' | '\u{2029}')
+}
+
 // A run of letters or of digits is one word, and so is each other character. A word also ends where
 // a script with capitals meets one without, since Japanese puts no space around a Latin name.
 pub fn words_of(tokens: [Token]) -> List<Word> {
-  var words = List<Word>(), follows_space = false, last_cased: Bool? = none
+  var words = List<Word>()
+  var follows_space = false
+  var follows_line_break = false
+  var last_cased: Bool? = none
   for start, token in tokens {
     end = start + 1
     match token {
       :open(_) | :close(_) => continue
-      :placeholder(_) =>
-        words.push(Word { kind: :placeholder, text: "", start, end, follows_space })
+      :placeholder(_) => words.push(Word {
+        kind: :placeholder,
+        text: "",
+        start,
+        end,
+        follows_space,
+        follows_line_break,
+      })
       :char(c) if c.is_space() => {}
       // Soft hyphens and direction marks can't be seen, so they don't part a word.
       :char(c) if unicode.category(c) == :format => continue
@@ -43,7 +63,7 @@ pub fn words_of(tokens: [Token]) -> List<Word> {
         cased = is_cased(c)
         changes_script = cased is some(now) and last_cased is some(before) and now != before
         if kind == :punctuation or follows_space or words.last()?.kind != kind or changes_script {
-          words.push(Word { kind, text: "", start, end, follows_space })
+          words.push(Word { kind, text: "", start, end, follows_space, follows_line_break })
           last_cased = none
         }
 
@@ -56,9 +76,15 @@ pub fn words_of(tokens: [Token]) -> List<Word> {
     }
 
     follows_space = token.is_space()
+    follows_line_break = follows_space and (follows_line_break or is_line_break(token))
   }
 
   words
+}
+
+// Whether there's a gap before this position. A placeholder counts, since it may be a line break.
+pub fn is_parted(words: [Word], at: Size) -> Bool {
+  at >= words.size or words[at].follows_space or words[at - 1].kind == :placeholder
 }
 
 pub fn Word.has_capital(self) -> Bool {
