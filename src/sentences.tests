@@ -37,6 +37,10 @@ test "a stop before a new sentence ends one" {
   check("")
 }
 
+test "a sentence can start with a period" {
+  check("Install it first.|.NET 6 is needed.|...And then restart.")
+}
+
 test "other stops don't" {
   check("It costs 3.50 at example.com. and so on... or not.")
   check("J. S. Bach saw the U.S. Army.|It was 20 °C.|We left.")
