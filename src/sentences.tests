@@ -137,6 +137,13 @@ test "a sentence can start with any letter, in the form that a first letter has"
   expect firsts.filter(first => split("One. {first}{first}") != "One.|{first}{first}") == []
 }
 
+test "no mark before its first word hides a sentence's start, except one that goes on with a clause" {
+  marks = chars_with("Punctuation") + chars_with("Symbol").filter(c => c != '<')
+  times = each(1, 3)
+  hiding = marks.filter(mark => split("One. {"{mark}".repeat(times)}Two").count("|") != 1)
+  expect hiding == [',', ':', ';', '،', '、', '，']
+}
+
 test "a semicolon or a wide period ends a sentence only in the script that uses it so" {
   check("It rains; We stay.|Take the angle α; Then go.")
   check("約翰．甘迺迪は３．５キロ歩いた。|Ｊ．Ｓ．バッハです。")
