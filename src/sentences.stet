@@ -141,7 +141,8 @@ fn is_trailing(words: [Word], at: Size, is_unspaced: Bool) -> Bool {
 // Whether a sentence could begin here. An unspaced stop is never an abbreviation's, so after one, a
 // word in lower case can begin it.
 fn can_start(words: [Word], start: Size, is_unspaced: Bool) -> Bool {
-  for at in start..words.size {
+  var at = start
+  while at < words.size {
     word = words[at]
     match word.kind {
       :letters => return is_unspaced or word.has_capital() or not starts_in_lower_case(word)
@@ -150,8 +151,10 @@ fn can_start(words: [Word], start: Size, is_unspaced: Bool) -> Bool {
       :placeholder => {}
     }
 
-    // Leave it to that stop to end the sentence.
-    if stop_at(words, at) is not none { return false }
+    // Leave it to that stop to end the sentence, unless it can't, as in ".NET".
+    stop = stop_at(words, at)
+    at = if stop is none { at + 1 } else { skip_trailing(words, at, stop == :unspaced) }
+    if stop == :unspaced or (stop == :spaced and is_parted(words, at)) { return false }
   }
 
   false

@@ -140,7 +140,7 @@ test "a sentence can start with any letter, in the form that a first letter has"
 test "no mark before its first word hides a sentence's start, except one that goes on with a clause" {
   marks = chars_with("Punctuation") + chars_with("Symbol").filter(c => c != '<')
   times = each(1, 3)
-  hiding = marks.filter(mark => split("One. {"{mark}".repeat(times)}Two").count("|") != 1)
+  hiding = marks.filter(mark => pieces_of("One. {"{mark}".repeat(times)}Two", "").size != 2)
   expect hiding == [',', ':', ';', '،', '、', '，']
 }
 

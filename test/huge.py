@@ -21,5 +21,9 @@ for name in ["en.txt", "de.txt"]:
 book = "".join(f"Sentence number {number} is here. " for number in range(50_000))
 check(book, book, "Sentence pairs from the rest: 50000")
 check(book, book.replace(".", ","), "Left whole and reported: 1")
+dots = "One. " + "." * 500_000 + "Two"
+check(dots, dots, "Sentence pairs from the rest: 2")
+steps = "".join(f"{number % 999}. Go\n" for number in range(200_000))
+check(steps, steps, "Sentence pairs from the rest: 1\n")
 strays = '<bpt i="1"/>a' * 50_000 + '<ept i="2"/>' * 50_000
 check(strays, strays, "Left whole and reported: 1")
