@@ -62,6 +62,8 @@ test "the period of a capital that's no initial is like any other" {
     == "Use 230 V. Press Ctrl+S. Go."
 }
 
+test "an initial's accent may be a character of its own" { check("Read E\u{301}. Zola.|Go.") }
+
 test "the rule for initials has its limits" {
   check("See Annex A. It helps.")
   check("In 1950 A.|Turing wrote.")
