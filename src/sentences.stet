@@ -95,7 +95,9 @@ fn is_initial(words: [Word], at: Int) -> Bool {
   word.follows_space or before.text != "°"
 }
 
-fn is_lone_capital(word: Word) -> Bool { word.text.char_count() == 1 and word.has_capital() }
+fn is_lone_capital(word: Word) -> Bool {
+  word.has_capital() and unicode.grapheme_count(word.text) == 1
+}
 
 // A fraction counts, as in "¼ W". A raised digit doesn't, since it may be a footnote mark.
 fn is_number(word: Word) -> Bool {
