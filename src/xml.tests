@@ -23,6 +23,15 @@ test "a document with every part of the syntax" {
     == `<a b="it&#34;s" c="1&#9;2 3">&lt;éé&lt;&amp;&gt;<d></d> &amp;'"</a>`
 }
 
+test "a document type may have ] or > in a comment or in quotes" {
+  doctype = each(`[ <!-- see [1] --> <!ENTITY e "]"> ]`, `SYSTEM "a>b.dtd"`)
+  expect problem("<!DOCTYPE a {doctype}><a/>") == "none"
+}
+
+test "a no-break space isn't part of a name" {
+  expect problem("<a \u{a0}b='1'/>") == "1: expected a name"
+}
+
 test "damage is reported with its line" {
   expect problem("") == "1: expected an element"
   expect problem("<a>\n<b>") == "2: <b> is never closed"
