@@ -68,6 +68,8 @@
   `x-client`. That includes an `x-client` that `--client-property` passed over.
 - A cell of the report that a spreadsheet might run as a formula gets a `'` in front.
 - An archive that isn't well-formed TMX, or nests more than 200 elements deep, stops the run before
-  anything is written. So does naming an archive twice, by any path or link.
+  anything is written. So does naming an archive twice, by any path or link. A slip that can't change
+  the text, as in the XML declaration, may be passed over. An entity that the archive declares for
+  itself is refused where it's used.
 - Existing outputs are replaced, the report first. If saving the pairs then fails, the report is newer
   than they are. If `--out` turns out to lead to the new report, the pairs aren't saved.

@@ -45,14 +45,25 @@ pub fn Reader.error_at(self, element: Element, message: Str) -> scan.ParseError 
 
 pub fn Reader.read_root(edit self) -> Start {
   @skip_blank()
-  if @input.eat("<!DOCTYPE") {
-    _ = @input.eat_until_one_of(ascii_set("[>"))
-    if @input.eat("[") { _ = @read_through("]") }
-    _ = @read_through(">")
-    @skip_blank()
-  }
-
+  if @input.eat("<!DOCTYPE") { @skip_doctype() }
+  @skip_blank()
   @read_start()
+}
+
+// Its declarations are between [ and ]. Comments and quotes may hold any character.
+fn Reader.skip_doctype(edit self) {
+  var is_in_brackets = false
+  loop {
+    if @skip_comment() { continue }
+    match @input.next() {
+      none => fail @input.error("expected >")
+      some(quote) if quote is '"' | '\'' => _ = @read_through("{quote}")
+      some('[') => is_in_brackets = true
+      some(']') => is_in_brackets = false
+      some('>') if not is_in_brackets => return
+      else => {}
+    }
+  }
 }
 
 pub fn Reader.expect_end(edit self) {
@@ -116,11 +127,25 @@ fn Reader.read_name(edit self) -> Text {
 }
 
 fn is_name(name: Str) -> Bool {
-  name.get(0) is some(first)
-    and first is not '0'..='9' | '-' | '.'
-    and name.bytes.all(
-      b => b is 'a'..='z' | 'A'..='Z' | '0'..='9' | '_' | ':' | '-' | '.' | 128..=255
-    )
+  var rest = name
+  first = rest.next_char() else return false
+  for c in rest.chars {
+    if not (can_start_name(c) or can_follow_in_name(c)) { return false }
+  }
+
+  can_start_name(first)
+}
+
+// These two are from section 2.3 of XML 1.0.
+fn can_start_name(c: Char) -> Bool {
+  c is 'a'..='z' | 'A'..='Z' | '_' | ':' | '\u{c0}'..='\u{d6}' | '\u{d8}'..='\u{f6}'
+    | '\u{f8}'..='\u{2ff}' | '\u{370}'..='\u{37d}' | '\u{37f}'..='\u{1fff}' | '\u{200c}'
+    | '\u{200d}' | '\u{2070}'..='\u{218f}' | '\u{2c00}'..='\u{2fef}' | '\u{3001}'..='\u{d7ff}'
+    | '\u{f900}'..='\u{fdcf}' | '\u{fdf0}'..='\u{fffd}' | '\u{10000}'..='\u{effff}'
+}
+
+fn can_follow_in_name(c: Char) -> Bool {
+  c is '0'..='9' | '-' | '.' | '\u{b7}' | '\u{300}'..='\u{36f}' | '\u{203f}' | '\u{2040}'
 }
 
 fn Reader.read_start(edit self) -> Start {
