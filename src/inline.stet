@@ -177,6 +177,8 @@ pub fn Formatted.cut(self, cuts: [Size]) -> List<Piece> { @segment.cut(cuts, @ba
 // The pairs of tags that cover nothing but whitespace, and have text such as a footnote in their
 // code.
 fn Formatted.bare_footnotes(self) -> Set<Size> {
+  if not @tags.any(tag => tag.has_text()) { return Set() }
+
   var found = Set<Size>(), just_opened = Set<Size>()
   for token in @segment.tokens {
     match token {

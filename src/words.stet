@@ -14,8 +14,8 @@ pub data Word {
   follows_line_break: Bool,
 }
 
-fn kind_of(c: Char) -> Kind {
-  match unicode.category(c) {
+fn kind_of(category: unicode.Category) -> Kind {
+  match category {
     :uppercase_letter | :lowercase_letter | :titlecase_letter | :modifier_letter | :other_letter
       | :nonspacing_mark | :spacing_mark | :enclosing_mark => :letters
     :decimal_number => :digits
@@ -24,8 +24,8 @@ fn kind_of(c: Char) -> Kind {
 }
 
 // Whether a letter's script has capitals. It's none for an accent or the like, which any may use.
-fn is_cased(c: Char) -> Bool? {
-  match unicode.category(c) {
+fn is_cased(c: Char, category: unicode.Category) -> Bool? {
+  match category {
     :uppercase_letter | :lowercase_letter | :titlecase_letter => true
     :other_letter => unicode.script(c) == :latin
     else => none
@@ -56,11 +56,13 @@ pub fn words_of(tokens: [Token]) -> List<Word> {
         follows_line_break,
       })
       :char(c) if c.is_space() => {}
-      // Soft hyphens and direction marks can't be seen, so they don't part a word.
-      :char(c) if unicode.category(c) == :format => continue
       :char(c) => {
-        kind = kind_of(c)
-        cased = is_cased(c)
+        // Soft hyphens and direction marks can't be seen, so they don't part a word.
+        category = unicode.category(c)
+        if category == :format { continue }
+
+        kind = kind_of(category)
+        cased = is_cased(c, category)
         changes_script = cased is some(now) and last_cased is some(before) and now != before
         if kind == :punctuation or follows_space or words.last()?.kind != kind or changes_script {
           words.push(Word { kind, text: "", start, end, follows_space, follows_line_break })
