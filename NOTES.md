@@ -1,6 +1,23 @@
 # Notes
 
 ## Open questions
+- **Is length alone convincing?** We take it to be. So two sentences of like length that changed
+  places, and share no number, name or tag with their translations, are paired wrongly and not
+  reported. Asking for such evidence in each pair would leave most plain prose whole.
+- **Should `--client-property` keep an `x-client` that it passes over?** It's dropped if the paragraph
+  gets a client some other way. With `--client Misc` too, Acme's and Bolt's identical pairs become one
+  entry of Misc's, and neither name is left. It could be kept under another type.
+- **Are a header's notes and properties part of the context?** We assume not, so a project's name
+  there isn't passed on. They could be copied to each pair.
+- **Does formatting matter if it covers only whitespace at a piece's edge?** We assume not, since most
+  of it is a stray bold space, and keeping it would make equal sentences differ. But the underlined
+  blank after "Signature:" loses its underline too.
+- **Which sentence gets a mark that comes straight after a stop?** After `。`, a `①` or a straight `"`
+  goes with the sentence before, which is right for a footnote or a closing quote, and wrong for a list
+  or an opening one. A footnote in plain digits, as in "left.[1] She", hides the sentence's end.
+- **How freely should a listed abbreviation match?** "approx." doesn't cover "APPROX.", and a line
+  "e.g" doesn't cover the last period of "e.g.", since it has the same form as "A. Turing". Both are
+  cut there unless the list has that form too. Matching more freely would hide some real ends.
 - **What format is the archive in?** The spec doesn't say. The command reads and writes TMX, which
   translation tools import and export.
 - **What if a paragraph's tags are already unbalanced in the archive?** Nobody can tell how far such
@@ -32,8 +49,8 @@
 
 ## Other rules that a user would notice
 - A sentence ends at `.`, `!`, `?`, `…` or another script's stop, unless a word in lower case follows.
-  A colon or a line break alone doesn't end one, and nor does the period of an initial or of a list's
-  number.
+  Only a Chinese or Japanese stop needs no gap after it. A colon or a line break alone doesn't end a
+  sentence, and nor does the period of an initial or of a list's number.
 - A list's number is digits, a letter or a Roman numeral, with a period. After other words it counts
   as one only if it's one of two that count up, and each starts a line or follows a placeholder, a
   stop, a comma or a semicolon. The first may follow a colon too, but "Least: 1. Most: 2." is cut.
@@ -56,8 +73,8 @@
 - The whitespace around a piece loses its formatting. But a pair of tags is kept if it has only tags
   between them, as a bookmark does, or text of its own in a `<sub>`, as a footnote does. Tags are
   numbered afresh in each pair.
-- Pairs are identical if their languages, text and tags are. A whole paragraph is never combined with
-  a sentence pair.
+- Pairs are identical if their languages, text and tags are, with a tag's attributes in the same order.
+  A whole paragraph is never combined with a sentence pair.
 - Clients' names are compared exactly, apart from whitespace around them. A paragraph that names
   several clients counts as having none.
 - A combined pair stands where it first occurred. It keeps every different note and property, and the

@@ -17,9 +17,9 @@ and 3 if an output couldn't be written. An archive of 200,000 paragraphs (145 MB
 seconds and 900 MB of memory.
 
 **Abbreviations.** The folder needs a list for each language, such as `de.txt`, which may be empty.
-`de-CH.txt` adds to it for that region. Write one abbreviation on each line. `#` stands for any
-number, so `No. #` covers "No. 5" but not a plain "No.", and `#. März` covers a German date. Lines
-that start with `//` are comments.
+`de-CH.txt` adds to it for that region. Write one abbreviation on each line, with all its periods.
+`#` stands for any number, so `No. #` covers "No. 5" but not a plain "No.", and `#. März` covers a
+German date. Lines that start with `//` are comments.
 
 **Initials.** A lone capital is taken for an initial, so "John F. Kennedy" and "J.-P. Sartre" aren't
 cut. It isn't one if it follows a number, as in "230 V.", or if a single `+`, `-`, `&` or `/` joins it
@@ -75,19 +75,23 @@ language. A paragraph that stayed whole is in the same file, with `segtype="para
 to one, or one to two, its lengths are within the limit, and its numbers don't disagree.
 
 **Where the proofs stop.** They don't rule out a panic. All of this is only tested:
-- Decoding and parsing the XML, finding each `<tu>`, and turning inline elements into tags.
+- Decoding and parsing the XML, finding each `<tu>`, and turning inline elements into tags. That each
+  `<tuv>`'s text is read as that language's.
 - Which language is the source, which properties name a client or are rewritten, and that a paragraph
   inherits from its own file's header and then from `--client`.
-- Finding sentence ends, including initials. Measuring lengths, finding numbers, choosing an
-  alignment, and the other reasons for keeping a paragraph whole.
-- That empty pairs of tags are kept, the `x` numbers, and the tags inside a footnote.
+- Finding sentence ends, including initials and lists. Measuring lengths, finding numbers and names,
+  choosing an alignment, and the other reasons for keeping a paragraph whole.
+- That a pair of tags with no text between them is kept, if it's a bookmark or a footnote. The `x`
+  numbers. The text and tags inside a tag's code, as in a footnote, where an `i` that the archive used
+  twice may still be used twice.
 - How an element, a place or a report's row is spelled as XML, JSON or CSV. The header, the
   attributes, each language's own notes, and the file name and line that are recorded.
 - That every entry and row then reaches its file, and that a crash never leaves half a file of pairs.
 
 test/rejoin.py checks the rules again on the written files, with independent parsers. It draws several
 archives in up to three languages, with overlapping, unpaired and mid-word tags, notes, and clients
-from paragraphs, headers and options. It also checks which sentences were paired.
+from paragraphs, headers and options. It also checks which sentences were paired. test/damage.py
+compares the XML reader with Python's, on slightly damaged archives.
 
 The alignment doesn't understand either language. On paragraphs made from real software translations
 into German, French and Japanese, 89 to 97% were aligned correctly, under 1% wrongly, and the rest
