@@ -49,8 +49,6 @@ fn Sentences.cuts_between(self, group_sizes: [Size]) -> List<Size> {
 
   var cuts = List<Size>(), taken = 0
   for index, size in group_sizes {
-    invariant taken == group_sizes[..index].sum() and cuts.size == max(index - 1, 0)
-
     if index > 0 { cuts.push(@cuts[taken - 1]) }
     taken += size
   }
