@@ -70,6 +70,74 @@ test "clients that are named beside one language's text are kept apart" with sce
   })
 }
 
+fn prop(kind: Str, name: Str) -> Text { "<prop type=\"{kind}\">{name}</prop>" }
+
+// An archive that has the same sentence once for each of these sets of properties.
+fn manuals(header: Str, properties: [Text]) -> Text {
+  manual = unit("", "Keep this manual.", "Anleitung aufbewahren.")
+  archive_of(properties.map(own => manual.replace(prop("x-client", ""), own)))
+    .replace("<header srclang='en'/>", "<header srclang='en'>{header}</header>")
+}
+
+// What follows each `start` in the text, as far as `end`.
+fn between(text: Str, start: Str, end: Str) -> List<Text> {
+  text.split_text(start).list()[1..].map(rest => "{rest.cut_text(end).0}")
+}
+
+// Each entry's properties, with a * for an occurrence.
+fn written_properties() -> List<Text> {
+  between(output(), "<tu ", "</tu>").map(entry => {
+    between(entry, `<prop type="`, "</prop>")
+      .map(own => if own.starts_with("x-occurrence") { "*" } else { own.replace(`">`, "=") })
+      .join(" ")
+  })
+}
+
+test "--client-property and --client don't take a paragraph from its own client" with scenarios {
+  with_tool(() => {
+    write_file("archive.tmx", manuals("", [
+      prop("x-client", "Acme"),
+      prop("x-client", "Bolt"),
+      prop("Kunde", "Acme"),
+      "",
+      "",
+    ]))
+    outcome = run_command("{command} --client-property Kunde --client Misc")
+    expect outcome.exit_code == 0 and outcome.stderr.contains("Entries written: 3")
+    expect written_properties() == ["x-client=Acme * *", "x-client=Bolt *", "x-client=Misc * *"]
+  })
+}
+
+test "a paragraph's client outranks its header's, and one that's overruled is kept" with scenarios {
+  with_tool(() => {
+    acme = prop("x-client", "Acme")
+    write_file("archive.tmx", manuals(prop("Kunde", "Agency"), [
+      acme,
+      prop("client", "Bolt"),
+      acme + prop("Kunde", "Cato"),
+      "",
+    ]))
+    outcome = run_command("{command} --client-property Kunde")
+    expect outcome.exit_code == 0 and outcome.stderr.contains("Entries written: 4")
+    expect written_properties() == [
+      "x-client=Acme *",
+      "x-client=Bolt *",
+      "x-client=Cato x-former-client=Acme *",
+      "x-client=Agency *",
+    ]
+  })
+}
+
+test "--client-property and --client don't take a file from its header's client" with scenarios {
+  with_tool(() => {
+    write_file("archive.tmx", manuals(prop("x-client", "Acme"), [""]))
+    write_file("bolt.tmx", manuals(prop("x-client", "Bolt"), [""]))
+    outcome = run_command("{command} bolt.tmx --client-property Kunde --client Misc")
+    expect outcome.exit_code == 0 and outcome.stderr.contains("Entries written: 2")
+    expect written_properties() == ["x-client=Acme *", "x-client=Bolt *"]
+  })
+}
+
 test "a region's list adds to its language's" with scenarios {
   with_tool(() => {
     write_file("lists/de_CH.txt", "Fr.")
@@ -101,11 +169,7 @@ fn check_pairs(paragraphs: [List<(Str, Str)>], list: Str = "") {
     for (source, target) in pairs { expected.append([source, target]) }
   }
 
-  expect written_segments() == expected
-}
-
-fn written_segments() -> List<Text> {
-  output().split_text("<seg>").list()[1..].map(rest => "{rest.cut_text("</seg>").0}")
+  expect between(output(), "<seg>", "</seg>") == expected
 }
 
 test "a sentence can end in a unit" with scenarios {
