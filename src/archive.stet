@@ -193,72 +193,80 @@ fn is_property(element: Element, kind: Str) -> Bool {
     and unicode.equals_no_case(found, kind)
 }
 
-fn ClientRule.names_client(self, element: Element) -> Bool {
-  @properties.any(kind => is_property(element, kind))
+fn has_type(element: Element, kinds: [Text]) -> Bool {
+  kinds.any(kind => is_property(element, kind))
 }
 
 // Whether the output says this in its own way, so that a copy could contradict it.
 fn ClientRule.is_rewritten(self, element: Element, client: Text?) -> Bool {
   is_property(element, occurrence_property)
-    or (client is not none and (@names_client(element) or is_property(element, client_property)))
+    or (client is not none
+      and (has_type(element, @properties) or is_property(element, client_property)))
 }
 
-// Whether one of the element's own properties gives this name as the client's.
-spec fn ClientRule.gives(self, parent: Element, name: Text) -> Bool {
+// Whether one of the element's own properties has one of these types, and gives this name.
+spec fn gives(kinds: [Text], parent: Element, name: Text) -> Bool {
   not name.is_empty() and any child in parent.children {
-    child is :element(element) and @names_client(element) and unicode.trim(element.text()) == name
+    child is :element(element) and has_type(element, kinds) and unicode.trim(element.text()) == name
   }
 }
 
 // Whether the name is given wherever TMX allows a property: in the element or a <tuv> of it.
-spec fn ClientRule.finds(self, parent: Element, name: Text) -> Bool {
-  @gives(parent, name) or @is_given_in_a_side(parent.children, name)
+spec fn finds(kinds: [Text], parent: Element, name: Text) -> Bool {
+  gives(kinds, parent, name) or is_given_in_a_side(kinds, parent.children, name)
 }
 
-spec fn ClientRule.is_given_in_a_side(self, nodes: [Node], name: Text) -> Bool {
+spec fn is_given_in_a_side(kinds: [Text], nodes: [Node], name: Text) -> Bool {
   any node in nodes {
-    node is :element(side) and side.name == "tuv" and @gives(side, name)
+    node is :element(side) and side.name == "tuv" and gives(kinds, side, name)
   }
 }
 
-// The client of a paragraph or a header. One that names several doesn't belong to any one of them.
+// The client of a paragraph or a header.
 fn ClientRule.client_of(self, parent: Element, inherited: Text?) -> Text? {
-  claim if every name: Text { not @finds(parent, name) } { result == inherited }
+  client_by(@properties, parent, inherited)
+}
+
+// Goes by these types of property. Work that names several clients doesn't belong to any of them.
+fn client_by(kinds: [Text], parent: Element, inherited: Text?) -> Text? {
+  claim if every name: Text { not finds(kinds, parent, name) } { result == inherited }
   claim every name: Text {
-    if every other: Text { @finds(parent, other) == (other == name) } { result == name }
+    if every other: Text { finds(kinds, parent, other) == (other == name) } { result == name }
   }
 
   // Work that names a client is never taken for another's, so with two names it has no client.
   claim every name: Text {
-    if @finds(parent, name) and result is some(client) { client == name }
+    if finds(kinds, parent, name) and result is some(client) { client == name }
   }
 
-  names = @clients_in(parent).keys()
+  names = clients_in(kinds, parent).keys()
   if names.is_empty() { inherited } else if names.size == 1 { names[0] } else { none }
 }
 
-fn ClientRule.clients_in(self, parent: Element) -> Set<Text> {
-  claim every name: Text { result.has(name) == @finds(parent, name) }
+fn clients_in(kinds: [Text], parent: Element) -> Set<Text> {
+  claim every name: Text { result.has(name) == finds(kinds, parent, name) }
 
-  var clients = @clients_given_by(parent)
+  var clients = clients_given_by(kinds, parent)
   for at, child in parent.children {
     invariant every name: Text {
       clients.has(name)
-        == (@gives(parent, name) or @is_given_in_a_side(parent.children[..at], name))
+        == (gives(kinds, parent, name) or is_given_in_a_side(kinds, parent.children[..at], name))
     }
 
-    if child is :element(side) and side.name == "tuv" { clients.add_all(@clients_given_by(side)) }
+    if child is :element(side) and side.name == "tuv" {
+      clients.add_all(clients_given_by(kinds, side))
+    }
   }
 
   clients
 }
 
-fn ClientRule.clients_given_by(self, parent: Element) -> Set<Text> {
-  claim every name: Text { result.has(name) == @gives(parent, name) }
+fn clients_given_by(kinds: [Text], parent: Element) -> Set<Text> {
+  claim every name: Text { result.has(name) == gives(kinds, parent, name) }
 
   var clients = Set<Text>()
   for child in parent.children {
-    if child is :element(element) and @names_client(element) {
+    if child is :element(element) and has_type(element, kinds) {
       text = element.text()
       if not unicode.trim(text).is_empty() { clients.add(unicode.trim(text)) }
     }
