@@ -95,6 +95,13 @@ fn read_paragraph(
 ) -> Paragraph {
   claim if succeeds { result.client == rule.client_of(unit, defaults.client) }
 
+  // Work that names its own client is never filed under one that it doesn't name.
+  claim if succeeds {
+    every name: Text {
+      if rule.is_named(unit, name) and result.client is some(client) { rule.is_named(unit, client) }
+    }
+  }
+
   // No language is left out, and nor is a note or a property that the output doesn't rewrite.
   spec elements = elements_among(unit.children)
   claim if succeeds {
@@ -106,6 +113,23 @@ fn read_paragraph(
       child.name == "tuv"
         or rule.is_rewritten(child, result.client)
         or result.metadata.details.has(child.source())
+    }
+  }
+
+  // No client's name is lost, in the <tu> or in a <tuv>.
+  claim if succeeds {
+    every child in elements {
+      if rule.name_in(child) is some(name) {
+        result.client == name or is_kept(child, result.metadata.details)
+      }
+    }
+  }
+
+  claim if succeeds {
+    every child in elements {
+      if child.name == "tuv" {
+        any side in result.sides { keeps_properties(child, side) }
+      }
     }
   }
 
@@ -219,6 +243,34 @@ spec fn finds(kinds: [Text], parent: Element, name: Text) -> Bool {
 spec fn is_given_in_a_side(kinds: [Text], nodes: [Node], name: Text) -> Bool {
   any node in nodes {
     node is :element(side) and side.name == "tuv" and gives(kinds, side, name)
+  }
+}
+
+// Whether the name is given in any of the ways that the user can name a client.
+spec fn ClientRule.is_named(self, parent: Element, name: Text) -> Bool {
+  finds(@properties, parent, name) or finds(["x-client", "client"], parent, name)
+}
+
+// The client that a property names. An x-occurrence names none, even for --client-property.
+spec fn ClientRule.name_in(self, element: Element) -> Str? {
+  name = unicode.trim(element.text())
+  is_client = has_type(element, @properties) or has_type(element, ["x-client", "client"])
+  if is_client and not is_property(element, "x-occurrence") and name != "" { name } else { none }
+}
+
+// Whether one of the details is a property with the same content, of whatever type.
+spec fn is_kept(property: Element, details: [Text]) -> Bool {
+  any kept: Element {
+    kept.name == "prop"
+      and identical(kept.children, property.children)
+      and kept.source() returns _
+      and details.has(kept.source())
+  }
+}
+
+spec fn keeps_properties(variant: Element, side: Side) -> Bool {
+  every child in elements_among(variant.children) {
+    if child.name == "prop" { is_kept(child, side.metadata.details) }
   }
 }
 

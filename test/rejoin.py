@@ -18,6 +18,7 @@ import drawing
 
 COUNT = int(sys.argv[1]) if len(sys.argv) > 1 else 2_500
 LANGUAGE = "{http://www.w3.org/XML/1998/namespace}lang"
+USUAL = ["x-client", "client"]
 
 # Some text, or else a mark such as a placeholder, with the codes of the tags that are open there.
 Run = collections.namedtuple("Run", "text mark tags")
@@ -152,11 +153,29 @@ def sides(tu):
     return {tuv.get(LANGUAGE): tuv for tuv in tu.iter("tuv")}
 
 
+def names(parent, kinds):
+    return {name.strip() for name in properties(parent.iter(), *kinds)} - {""}
+
+
 def client_of(tu, header, kinds, fallback):
-    for parent in [tu, header]:
-        if names := {name.strip() for name in properties(parent.iter(), *kinds)} - {""}:
-            return names.pop() if len(names) == 1 else None
+    for parent, deciding in [(tu, kinds), (tu, USUAL), (header, kinds), (header, USUAL)]:
+        if found := names(parent, deciding):
+            return found.pop() if len(found) == 1 else None
     return fallback and fallback.strip()
+
+
+def mark_former_clients(tu, kinds, client):
+    if names(tu, kinds) and kinds != ["x-client"]:
+        for own in tu.iter():
+            if is_property(own, ["x-client"]) and own.text.strip() not in ["", client]:
+                own.set("type", "x-former-client")
+
+
+def drop_rewritten(tu, kinds, client):
+    for own in list(tu):
+        says_client = client and is_property(own, kinds + USUAL) and own.text.strip() in ["", client]
+        if says_client or is_property(own, ["x-occurrence"]):
+            tu.remove(own)
 
 
 def read_originals(archives, kinds, fallback):
@@ -174,9 +193,10 @@ def read_originals(archives, kinds, fallback):
                 for name, value in header.items() + tu.items()
                 if name not in ["tuid", "srclang"]
             }
-            kept = details(tu, ["x-occurrence"] + (kinds + ["x-client"] if client else []))
+            mark_former_clients(tu, kinds, client)
+            drop_rewritten(tu, kinds, client)
             originals[archive.name, number] = Original(
-                drawn, line, tu, source, client, attributes, kept
+                drawn, line, tu, source, client, attributes, details(tu)
             )
             line += drawn.xml.count("\n")
     return originals
@@ -267,6 +287,14 @@ def check_pairing(drawn, own):
         ]
 
 
+def check_clients(drawn, kinds, own):
+    """Each entry has every client's name that its paragraph has, and is filed under no other."""
+    named = names(ElementTree.fromstring(drawn.xml), kinds + USUAL)
+    for _, tu in own:
+        assert named <= names(tu, kinds + USUAL + ["x-former-client"])
+        assert not named or {name.strip() for name in properties(tu, "x-client")} - {""} <= named
+
+
 def as_cell(text):
     """The report puts a ' before what a spreadsheet might run as a formula."""
     return f"'{text}" if text.startswith(tuple("=@\t\r\n")) else text
@@ -291,7 +319,7 @@ def check_run(client_property=None, client=None):
     subprocess.run(command + (["--client", client] if client else []), check=True)
     assert all(pathlib.Path(archive.name).read_bytes() == archive.bytes() for archive in archives)
 
-    kinds = [client_property] if client_property else ["x-client", "client"]
+    kinds = [client_property] if client_property else []
     originals = read_originals(archives, kinds, client)
     pieces, whole = read_pieces(originals), []
     with open("report.csv", encoding="utf-8-sig", newline="") as file:
@@ -301,6 +329,7 @@ def check_run(client_property=None, client=None):
         own = sorted(pieces[where], key=lambda piece: piece[0]["piece"])
         try:
             assert own
+            check_clients(original.drawn, kinds, own)
             check_places(original, own)
             check_rejoins(original, own)
             if own[0][1].get("segtype") == "paragraph":
@@ -327,3 +356,4 @@ for name in ["en", "de", "fr"]:
 check_run()
 check_run(client="Acme")
 check_run(client_property="x-owner", client=" Bolt & Sons\u00a0")
+check_run(client_property="x-client")
