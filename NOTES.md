@@ -4,9 +4,6 @@
 - **Is length alone convincing?** We take it to be. So two sentences of like length that changed
   places, and share no number, name or tag with their translations, are paired wrongly and not
   reported. Asking for such evidence in each pair would leave most plain prose whole.
-- **Should `--client-property` keep an `x-client` that it passes over?** It's dropped if the paragraph
-  gets a client some other way. With `--client Misc` too, Acme's and Bolt's identical pairs become one
-  entry of Misc's, and neither name is left. It could be kept under another type.
 - **Are a header's notes and properties part of the context?** We assume not, so a project's name
   there isn't passed on. They could be copied to each pair.
 - **Does formatting matter if it covers only whitespace at a piece's edge?** We assume not, since most
@@ -46,6 +43,8 @@
 6. None of my work is lost: every paragraph is in the output, and my archive is never changed.
 7. A capital that's no initial, by the rule in README.md, never hides a sentence's end, in either
    language.
+8. Work that names its own client is never filed under one from its header or from `--client`, and no
+   client's name on a paragraph is lost.
 
 ## Other rules that a user would notice
 - A sentence ends at `.`, `!`, `?`, `…` or another script's stop, unless a word in lower case follows.
@@ -75,14 +74,14 @@
   numbered afresh in each pair.
 - Pairs are identical if their languages, text and tags are, with a tag's attributes in the same order.
   A whole paragraph is never combined with a sentence pair.
-- Clients' names are compared exactly, apart from whitespace around them. A paragraph that names
-  several clients counts as having none.
+- Clients' names are compared exactly, apart from whitespace around them. Several at the deciding
+  step mean no client, and if that step is `--client-property`'s, each `x-client` is a former one.
 - A combined pair stands where it first occurred. It keeps every different note and property, and the
   first value of each attribute, such as a date.
 - Of a file's header, only the client, source language and data type are passed on. An input's own
   `x-occurrence` properties are dropped.
-- If a paragraph has a client, the properties of its `<tu>` that name one are replaced by a single
-  `x-client`. That includes an `x-client` that `--client-property` passed over.
+- If a paragraph has a client, the client properties of its `<tu>` that name that one, or are blank,
+  are replaced by a single `x-client`. A `client` that `--client-property` overrules keeps its type.
 - A cell of the report that a spreadsheet might run as a formula gets a `'` in front.
 - An archive that isn't well-formed TMX, or nests more than 200 elements deep, stops the run before
   anything is written. So does naming an archive twice, by any path or link. A slip that can't change

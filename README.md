@@ -33,7 +33,10 @@ ending a sentence.
 
 **Clients.** A paragraph's client is its `<prop type="x-client">` or `type="client"`, in its `<tu>` or
 in one of its `<tuv>`s, or else the header's, or else `--client NAME`. If your old tool used another
-type, give `--client-property TYPE`.
+type, give `--client-property TYPE`. The first of these that names anybody then decides: the
+paragraph's TYPE, its `x-client` or `client`, the header's TYPE, the header's `x-client` or `client`,
+and `--client`. Several different names at that step mean no client. Where TYPE decides and the
+paragraph's `x-client` names somebody else, that property is kept as `x-former-client`.
 
 **The pairs.** Each has its client, its paragraph's notes and properties, and an `x-occurrence`
 property for each place where it stood:
@@ -52,8 +55,12 @@ language. A paragraph that stayed whole is in the same file, with `segtype="para
 
 **Proved for every input,** from a paragraph's parsed XML to the text of its entries:
 - *Reading.* A paragraph has as many languages as it has `<tuv>`s, and reading a `<seg>` keeps all of
-  its text, in order. A paragraph or a header that names one client gets that one. With several it
-  gets none, and with none it gets what it inherits.
+  its text, in order.
+- *Clients.* A paragraph or a header gets the client that it names by `--client-property`, or else
+  the one that it names in the usual way, or else what it inherits. With several at that step it gets
+  none. A paragraph that names a client is never filed under one that it doesn't name. Each name in
+  its `<tu>` becomes its client or stays in a property. A `<tuv>`'s properties are all read, but
+  writing them is only tested.
 - *Cutting.* Both languages are cut just where the chosen alignment says, so piece n of one holds the
   sentences that were matched with piece n of the other. Joined in order, the pieces give back the
   exact wording, and only whitespace is left outside them.
@@ -77,8 +84,8 @@ to one, or one to two, its lengths are within the limit, and its numbers don't d
 **Where the proofs stop.** They don't rule out a panic. All of this is only tested:
 - Decoding and parsing the XML, finding each `<tu>`, and turning inline elements into tags. That each
   `<tuv>`'s text is read as that language's.
-- Which language is the source, which properties name a client or are rewritten, and that a paragraph
-  inherits from its own file's header and then from `--client`.
+- Which language is the source, how a property's type is matched, which become `x-former-client`, and
+  that a paragraph inherits from its own file's header and then from `--client`.
 - Finding sentence ends, including initials and lists. Measuring lengths, finding numbers and names,
   choosing an alignment, and the other reasons for keeping a paragraph whole.
 - That a pair of tags with no text between them is kept, if it's a bookmark or a footnote. The `x`

@@ -26,9 +26,13 @@ pub data Paragraph {
 // The types of the properties that say whose a pair is, and where it came from.
 pub const client_property = "x-client"
 pub const occurrence_property = "x-occurrence"
+const former_client_property = "x-former-client"
 
-// How to tell whose a paragraph is. `properties` are the types of <prop> that name a client.
-pub data ClientRule { properties: List<Text> = [client_property, "client"], fallback: Text? = none }
+// The types of <prop> that always name a client.
+const usual_types: List<Text> = [client_property, "client"]
+
+// How to tell whose a paragraph is. `preferred` has the types that outrank the usual ones.
+pub data ClientRule { preferred: List<Text> = [], fallback: Text? = none }
 
 // What a paragraph takes from its file unless it says otherwise.
 type Defaults { source_language: Text?, client: Text?, attributes: Attributes }
@@ -112,7 +116,7 @@ fn read_paragraph(
     every child in elements {
       child.name == "tuv"
         or rule.is_rewritten(child, result.client)
-        or result.metadata.details.has(child.source())
+        or result.metadata.details.has(detail(child, rule.former_clients(unit, result.client)))
     }
   }
 
@@ -136,14 +140,15 @@ fn read_paragraph(
   if unit.name != "tu" { fail reader.error_at(unit, "expected <tu>") }
 
   client = rule.client_of(unit, defaults.client)
+  former_clients = rule.former_clients(unit, client)
   var sides = List<Side>(), details = List<Text>()
   for at, child in elements_in(reader, unit) {
     invariant sides.size == elements[..at].count(done => done.name == "tuv")
 
     if child.name == "tuv" {
-      sides.push(read_side(reader, child))
+      sides.push(read_side(reader, child, former_clients))
     } else if not rule.is_rewritten(child, client) {
-      details.push(child.source())
+      details.push(detail(child, former_clients))
     }
   }
 
@@ -161,7 +166,9 @@ fn read_paragraph(
   Paragraph { number, line, id, client, metadata: Metadata { attributes, details }, sides }
 }
 
-fn read_side(reader: xml.Reader, variant: Element) -> Side {
+fn read_side(reader: xml.Reader, variant: Element, former_clients: Set<Text>) -> Side {
+  claim if succeeds { keeps_properties(variant, result) }
+
   // TMX 1.1 has lang.
   language = (variant.attributes.get("xml:lang") else variant.attributes.get("lang"))
     else fail reader.error_at(variant, "a <tuv> needs an xml:lang")
@@ -171,7 +178,8 @@ fn read_side(reader: xml.Reader, variant: Element) -> Side {
   children = elements_in(reader, variant)
   [seg] = children.filter(child => child.name == "seg")
     else fail reader.error_at(variant, "a <tuv> needs one <seg>")
-  details = children.filter(child => child.name != "seg").map(child => child.source())
+  details =
+    children.filter(child => child.name != "seg").map(child => detail(child, former_clients))
   Side {
     language: language_key(language),
     text: inline.read_segment(seg),
@@ -221,11 +229,38 @@ fn has_type(element: Element, kinds: [Text]) -> Bool {
   kinds.any(kind => is_property(element, kind))
 }
 
-// Whether the output says this in its own way, so that a copy could contradict it.
+// Whether the output says this in its own way, so that a copy would repeat or contradict it.
 fn ClientRule.is_rewritten(self, element: Element, client: Text?) -> Bool {
-  is_property(element, occurrence_property)
-    or (client is not none
-      and (has_type(element, @properties) or is_property(element, client_property)))
+  if is_property(element, occurrence_property) { return true }
+  if not (has_type(element, @preferred) or has_type(element, usual_types)) { return false }
+  text = element.text()
+  client is some(name) and (unicode.trim(text).is_empty() or unicode.trim(text) == name)
+}
+
+// The names in the paragraph's x-client properties that a preferred type has overruled.
+fn ClientRule.former_clients(self, unit: Element, client: Text?) -> Set<Text> {
+  is_overruled = not clients_in(@preferred, unit).is_empty()
+    and not @preferred.any(kind => unicode.equals_no_case(kind, client_property))
+  if is_overruled {
+    clients_in([client_property], unit).filter(name => name != client)
+  } else {
+    Set()
+  }
+}
+
+// A note or a property as it's passed on.
+fn detail(element: Element, former_clients: Set<Text>) -> Text {
+  claim if element.name == "prop" { is_kept(element, [result]) }
+  claim result == element.source()
+    or (is_property(element, "x-client") and former_clients.has(unicode.trim(element.text())))
+
+  if not is_property(element, client_property) { return element.source() }
+  var property = copy element
+  if former_clients.has(unicode.trim(element.text())) {
+    property.attributes["type"] = former_client_property
+  }
+
+  property.source()
 }
 
 // Whether one of the element's own properties has one of these types, and gives this name.
@@ -248,13 +283,13 @@ spec fn is_given_in_a_side(kinds: [Text], nodes: [Node], name: Text) -> Bool {
 
 // Whether the name is given in any of the ways that the user can name a client.
 spec fn ClientRule.is_named(self, parent: Element, name: Text) -> Bool {
-  finds(@properties, parent, name) or finds(["x-client", "client"], parent, name)
+  finds(@preferred, parent, name) or finds(["x-client", "client"], parent, name)
 }
 
 // The client that a property names. An x-occurrence names none, even for --client-property.
 spec fn ClientRule.name_in(self, element: Element) -> Str? {
   name = unicode.trim(element.text())
-  is_client = has_type(element, @properties) or has_type(element, ["x-client", "client"])
+  is_client = has_type(element, @preferred) or has_type(element, ["x-client", "client"])
   if is_client and not is_property(element, "x-occurrence") and name != "" { name } else { none }
 }
 
@@ -276,7 +311,13 @@ spec fn keeps_properties(variant: Element, side: Side) -> Bool {
 
 // The client of a paragraph or a header.
 fn ClientRule.client_of(self, parent: Element, inherited: Text?) -> Text? {
-  client_by(@properties, parent, inherited)
+  claim if any name: Text { finds(@preferred, parent, name) } {
+    result == client_by(@preferred, parent, none)
+  } else {
+    result == client_by(["x-client", "client"], parent, inherited)
+  }
+
+  client_by(@preferred, parent, client_by(usual_types, parent, inherited))
 }
 
 // Goes by these types of property. Work that names several clients doesn't belong to any of them.

@@ -49,7 +49,7 @@ test "the client comes from the paragraph, or else its file, or else the command
   expect client_of("", "", rule) == "Cork"
   expect client_of("", "") is none
   expect client_of(bolt, acme + bolt, rule) is none
-  expect client_of("", acme + `<prop type="Kunde">Dax</prop>`, ClientRule { properties: ["kunde"] })
+  expect client_of("", acme + `<prop type="Kunde">Dax</prop>`, ClientRule { preferred: ["kunde"] })
     == "Dax"
 }
 

@@ -16,7 +16,7 @@ data Options {
   out: cli.File,            // where to write the sentence pairs
   report: cli.File,         // where to list the paragraphs that stayed whole, as CSV
   client: Name?,            // the client for paragraphs that name none
-  client_property: Name?,   // the type of <prop> that names the client, if not x-client or client
+  client_property: Name?,   // a type of <prop> that names the client, ahead of x-client and client
 }
 
 type Archives = List<cli.File> where it.size > 0, "needs at least one file"
@@ -45,7 +45,7 @@ claim before io.read(_, _) { save never called }
 fn client_rule(options: Options) -> ClientRule {
   var rule = ClientRule {}
   if options.client is some(name) { rule.fallback = unicode.trim(name) }
-  if options.client_property is some(kind) { rule.properties = [kind] }
+  if options.client_property is some(kind) { rule.preferred = [kind] }
   rule
 }
 

@@ -49,7 +49,7 @@ test "a client's pairs are combined across files, and --client fills in for a mi
       ("--client Bolt", 2),
       ("--client Acme", 1),
       ("--client Acme\u{a0}", 1),
-      ("--client-property x-owner --client Bolt", 1),
+      ("--client-property x-owner --client Bolt", 2),
     ] {
       expect run_command("a b -a lists -o out.tmx -r report.csv {options}").exit_code == 0
       expect output().count("<tu ") == entries and output().count("x-occurrence") == 3
@@ -125,6 +125,32 @@ test "a paragraph's client outranks its header's, and one that's overruled is ke
       "x-client=Cato x-former-client=Acme *",
       "x-client=Agency *",
     ]
+  })
+}
+
+test "an x-client that's overruled is a former client, in a <tu> or a <tuv>" with scenarios {
+  with_tool(() => {
+    (acme, cato, dax) = (prop("x-client", "Acme"), prop("Kunde", "Cato"), prop("Kunde", "Dax"))
+    for (in_unit, in_side, expected) in [
+      (cato, acme, "x-client=Cato * x-former-client=Acme"),
+      (acme, cato, "x-client=Cato x-former-client=Acme * Kunde=Cato"),
+      (cato + prop("x-client", " Cato"), "", "x-client=Cato *"),
+      (cato + prop("client", "Bolt"), "", "x-client=Cato client=Bolt *"),
+      (cato + dax + acme, "", "Kunde=Cato Kunde=Dax x-former-client=Acme *"),
+      (acme, prop("x-client", "Bolt"), "x-client=Acme * x-client=Bolt"),
+    ] {
+      write_file("archive.tmx", manuals("", [in_unit]).replace("<seg>Keep", "{in_side}<seg>Keep"))
+      expect run_command("{command} --client-property Kunde --client Misc").exit_code == 0
+      expect written_properties() == [expected]
+    }
+  })
+}
+
+test "--client-property x-client makes no former clients" with scenarios {
+  with_tool(() => {
+    write_file("archive.tmx", manuals("", [prop("x-client", "Acme") + prop("x-client", "Bolt")]))
+    expect run_command("{command} --client-property X-Client --client Misc").exit_code == 0
+    expect written_properties() == ["x-client=Acme x-client=Bolt *"]
   })
 }
 

@@ -165,7 +165,7 @@ def client_of(tu, header, kinds, fallback):
 
 
 def mark_former_clients(tu, kinds, client):
-    if names(tu, kinds) and kinds != ["x-client"]:
+    if names(tu, kinds):
         for own in tu.iter():
             if is_property(own, ["x-client"]) and own.text.strip() not in ["", client]:
                 own.set("type", "x-former-client")
@@ -356,4 +356,3 @@ for name in ["en", "de", "fr"]:
 check_run()
 check_run(client="Acme")
 check_run(client_property="x-owner", client=" Bolt & Sons\u00a0")
-check_run(client_property="x-client")
