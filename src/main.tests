@@ -276,6 +276,25 @@ test "a listed name keeps its initial after a number" with scenarios {
   with_tool(() => check_pairs([pairs], list: "A. Turing\n"))
 }
 
+test "a listed abbreviation in capitals doesn't end a sentence" with scenarios {
+  paragraphs: List<List<(Str, Str)>> = [
+    [
+      ("WAIT APPROX. 10 MINUTES.", "WARTEN SIE CA. 10 MINUTEN."),
+      ("THE LID IS HOT.", "DER DECKEL IST HEISS."),
+    ],
+    [("As shown in FIG. 3, the lid is open.", "Wie in ABB. 3 gezeigt, ist der Deckel offen.")],
+  ]
+  with_tool(() => check_pairs(paragraphs, list: "approx.\nFig. #\nca.\nAbb. #\n"))
+}
+
+test "capitals before a word with a small letter are no abbreviation" with scenarios {
+  pairs: List<(Str, Str)> = [
+    ("Our office is in San Jose, CA.", "Unser Büro liegt in San Jose, CA."),
+    ("The staff speak German.", "Das Team spricht Deutsch."),
+  ]
+  with_tool(() => check_pairs([pairs], list: "ca.\n"))
+}
+
 test "an empty archive gives an empty memory" with scenarios {
   with_tool(() => {
     write_file("archive.tmx", archive_of([]))
