@@ -139,6 +139,58 @@ test "a sentence can start with any letter, in the form that a first letter has"
   expect firsts.filter(first => split("One. {first}{first}") != "One.|{first}{first}") == []
 }
 
+test "a listed abbreviation never ends a sentence in text that's all capitals" {
+  (listed, written) = each(
+    ("approx", "APPROX. TEN"),
+    ("Fig. #", "FIG. 3"),
+    ("#. März", "3. MÄRZ"),
+    ("op. cit.", "OP. CIT. TEN"),
+    ("z. Zt.", "Z.ZT. ZEHN"),
+    ("Dipl.-Ing.", "DIPL.-ING. MEIER"),
+    ("gemäß.", "GEMÄSS. ZEHN"),
+    ("gemäß.", "GEMÄẞ. ZEHN"),
+    ("Şti.", "ŞTİ. ON"),
+    ("άρθ.", "ΑΡΘ. 5"),
+    ("réf.", "RÉF. Nº 5"),
+    ("réf.", "REF. Nº 5"),
+    ("стр.", "СТР. «ДВА»"),
+  )
+  expect split("SEE {written} NOW. GO.", list_text: listed) == "SEE {written} NOW.|GO."
+}
+
+test "an abbreviation matches in capitals, whichever letters it has" {
+  letters = chars_with("Changes_When_Uppercased").filter(c => unicode.is_letter(c))
+  missed = letters.filter(c => split(unicode.upper("see xx{c}. now"), "xx{c}.").contains("|"))
+  expect missed == []
+}
+
+test "the next word decides whether capitals are an abbreviation, whatever stands before it" {
+  gap = each(" ", "\n", " “", ") (", " — ", "<1/> ", " <1></1>")
+  (word, count) = each(
+    ("TEN", 1),
+    ("A map", 1),
+    ("10 Euro", 1),
+    ("3a", 1),
+    ("½ Cup", 1),
+    ("東京", 1),
+    ("The", 2),
+    ("McKAY", 2),
+    ("É\u{301}té", 2),
+    ("Мы", 2),
+  )
+  expect pieces_of("It is CA.{gap}{word} now.", "ca.").size == count
+
+  // As it's listed, or with just a capital first letter, it needs no such word.
+  expect pieces_of("It is {each("ca", "Ca", "USA")}.{gap}{word} now.", "ca.\nUSA.").size == 1
+}
+
+test "capitals match only if all of the abbreviation is there, and in capitals" {
+  check("SEE NO. 5.|NO.|THAT'S ALL.")
+  check("IT IS {each("APProx", "aPPROX", "INAPPROX")}.|GO.")
+  expect split("See OP. cit. NOW. See OP. CIT. Then go.", list_text: "op. cit.")
+    == "See OP. cit.|NOW.|See OP. CIT.|Then go."
+}
+
 test "no mark before its first word hides a sentence's start, except one that goes on with a clause" {
   marks = chars_with("Punctuation") + chars_with("Symbol").filter(c => c != '<')
   times = each(1, 3)
