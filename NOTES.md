@@ -12,9 +12,6 @@
 - **Which sentence gets a mark that comes straight after a stop?** After `。`, a `①` or a straight `"`
   goes with the sentence before, which is right for a footnote or a closing quote, and wrong for a list
   or an opening one. A footnote in plain digits, as in "left.[1] She", hides the sentence's end.
-- **How freely should a listed abbreviation match?** "approx." doesn't cover "APPROX.", and a line
-  "e.g" doesn't cover the last period of "e.g.", since it has the same form as "A. Turing". Both are
-  cut there unless the list has that form too. Matching more freely would hide some real ends.
 - **What format is the archive in?** The spec doesn't say. The command reads and writes TMX, which
   translation tools import and export.
 - **What if a paragraph's tags are already unbalanced in the archive?** Nobody can tell how far such
@@ -45,6 +42,7 @@
    language.
 8. Work that names its own client is never filed under one from its header or from `--client`, and no
    client's name on a paragraph is lost.
+9. A listed abbreviation in text that's all capitals never ends a sentence.
 
 ## Other rules that a user would notice
 - A sentence ends at `.`, `!`, `?`, `…` or another script's stop, unless a word in lower case follows.
@@ -58,7 +56,11 @@
 - A word ends where a script with capitals meets one without, so a Latin name or abbreviation is found
   inside Japanese. One capital that touches such text is no initial, unless a second follows.
 - A listed abbreviation never ends a sentence. It matches with or without its inner spaces, and with
-  a capital first letter. One that's listed without a period gets one at its end.
+  a capital first letter. One that's listed without a period gets one at its end. So a line "e.g"
+  doesn't cover the last period of "e.g.", since it has the same form as "A. Turing".
+- In capitals, an abbreviation may have SS or ẞ for ß, I or İ for i, and no acute accents. The word
+  after its period is the next run of letters or the next number, past any punctuation, so "FIG. 3a"
+  isn't cut. A ß is a lower-case letter there, even in "GRÖßE".
 - A paragraph stays whole if its best alignment needs anything but one to one or one to two, if a
   pair's lengths are far apart, if a pair has numbers on both sides and none in common, if a shared
   number, name or tag never meets its counterpart, or if another alignment is nearly as good.

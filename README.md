@@ -21,6 +21,10 @@ seconds and 900 MB of memory.
 `#` stands for any number, so `No. #` covers "No. 5" but not a plain "No.", and `#. März` covers a
 German date. Lines that start with `//` are comments.
 
+An abbreviation also matches when it's written wholly in capitals, as in "APPROX. 10" or "FIG. 3",
+unless the word after its period has a lower-case letter. So with `ca.` listed, "San Jose, CA. The
+staff…" is cut. That has its limit: "CA. A map…" isn't.
+
 **Initials.** A lone capital is taken for an initial, so "John F. Kennedy" and "J.-P. Sartre" aren't
 cut. It isn't one if it follows a number, as in "230 V.", or if a single `+`, `-`, `&` or `/` joins it
 to a letter or digit with no whitespace, as in "Ctrl+S.". Its period is then like any other, unless

@@ -3,7 +3,12 @@ import unicode
 import ./words { Word, words_of }
 
 // One period of a listed abbreviation, with the words that have to stand around it.
-type Pattern { words: Frozen<List<Text>>, period: Size } where period < words.size
+// `is_in_capitals` means that the list spells it otherwise.
+type Pattern { words: Frozen<List<Text>>, period: Size, is_in_capitals: Bool }
+  where period < words.size
+
+// The ways to write a word in capitals. Greek drops its accents there, and French often does.
+type Capitals = usual | capital_sharp_s | dotted_i | unaccented
 
 // The patterns are filed under the word before their period.
 pub type Abbreviations { patterns: Map<Text, List<Pattern>> }
@@ -18,19 +23,25 @@ pub fn Abbreviations.add_list(edit self, list: Str) {
     if line.is_blank() or line.trim().starts_with("//") { continue }
     var words = words_of(line.char_list().map(c => :char(c))).map(word => word.text)
     if not words.has(".") { words.push(".") }
-    @add(words)
+    @add(words, is_in_capitals: false)
 
     // It gets a capital at the start of a sentence.
     first = capitalized(words[0])
-    if first != words[0] { @add([first] + words[1..]) }
+    if first != words[0] { @add([first] + words[1..], is_in_capitals: false) }
+
+    spellings = Set.of(Capitals.all.map(way => words.map(word => way.spell(word))))
+    for spelling in spellings {
+      if spelling != words { @add(spelling, is_in_capitals: true) }
+    }
   }
 }
 
-fn Abbreviations.add(edit self, words: [Text]) {
+fn Abbreviations.add(edit self, words: [Text], is_in_capitals: Bool) {
   shared = Frozen.of(copy words)
   for period in 1..words.size {
     if words[period] != "." { continue }
-    @patterns.get_or_insert(words[period - 1], []).push(Pattern { words: shared, period })
+    @patterns.get_or_insert(words[period - 1], [])
+      .push(Pattern { words: shared, period, is_in_capitals })
   }
 }
 
@@ -38,6 +49,15 @@ fn capitalized(word: Str) -> Text {
   var rest = word
   first = rest.next_char() else return ""
   "{unicode.title_char(first)}{rest}"
+}
+
+fn Capitals.spell(self, word: Str) -> Text {
+  match self {
+    :usual => unicode.upper(word)
+    :capital_sharp_s => unicode.upper(word.replace("ß", "ẞ"))
+    :dotted_i => unicode.upper(word.replace("i", "İ"))
+    :unaccented => unicode.nfc(unicode.nfd(unicode.upper(word)).replace("\u{301}", ""))
+  }
 }
 
 // Whether the period at this position is part of an abbreviation.
@@ -61,5 +81,12 @@ fn Pattern.matches(self, words: [Word], period: Size) -> Bool {
     if not is_match { return false }
   }
 
-  true
+  // Capitals may be a word of their own, as in "San Jose, CA. The staff".
+  not (@is_in_capitals and has_small_letter_next(words[period + 1..]))
+}
+
+// Whether the first word or number among these has a lower-case letter.
+fn has_small_letter_next(words: [Word]) -> Bool {
+  next = words.first_where(word => word.kind == :letters or word.is_number()) else return false
+  next.text.char_list().any(c => unicode.category(c) == :lowercase_letter)
 }

@@ -88,7 +88,7 @@ fn is_initial(words: [Word], at: Int) -> Bool {
   if not is_lone_capital(word) { return false }
   before = words.get(at - 1) else return true
   touches_letters = before.kind == :letters and not word.follows_space
-  if is_number(before) or is_joined(words, at) or touches_letters {
+  if before.is_number() or is_joined(words, at) or touches_letters {
     return is_capital_and_period(words, at + 2)
   }
 
@@ -97,11 +97,6 @@ fn is_initial(words: [Word], at: Int) -> Bool {
 
 fn is_lone_capital(word: Word) -> Bool {
   word.has_capital() and unicode.grapheme_count(word.text) == 1
-}
-
-// A fraction counts, as in "¼ W". A raised digit doesn't, since it may be a footnote mark.
-fn is_number(word: Word) -> Bool {
-  word.kind == :digits or word.first_char() is some('¼'..='¾' | '⅐'..='⅞')
 }
 
 // Whether a single sign joins this word to a letter or a digit before it, as in "USB-C".

@@ -97,6 +97,11 @@ pub fn Word.has_capital(self) -> Bool {
   false
 }
 
+// A fraction counts, as in "¼ W". A raised digit doesn't, since it may be a footnote mark.
+pub fn Word.is_number(self) -> Bool {
+  @kind == :digits or @first_char() is some('¼'..='¾' | '⅐'..='⅞')
+}
+
 pub fn Word.first_char(self) -> Char? {
   var rest: Str = @text
   rest.next_char()
