@@ -295,6 +295,52 @@ test "capitals before a word with a small letter are no abbreviation" with scena
   with_tool(() => check_pairs([pairs], list: "ca.\n"))
 }
 
+// Text in a pair of tags that has this number.
+fn tagged(number: Int, code: Str, text: Str) -> Text {
+  begin = "<bpt i=\"{number}\" x=\"{number}\">&lt;{code}&gt;</bpt>"
+  "{begin}{text}<ept i=\"{number}\">&lt;/{code}&gt;</ept>"
+}
+
+test "a footnote mark in brackets ends its piece" with scenarios {
+  with_tool(() => check_pairs([
+    [
+      ("He left.[1]", "Er ging.[1]"),
+      ("She stayed at home.[2][3]", "Sie blieb zu Hause.[2][3]"),
+      ("They called it “the end.”[4, 5]", "Man nannte es „das Ende.“[4, 5]"),
+      ("Nobody wrote.", "Niemand schrieb."),
+    ],
+  ]))
+}
+
+test "a raised footnote mark ends its piece, with its tags" with scenarios {
+  (first, second) = (tagged(1, "sup", "6"), tagged(2, "sup", "7–9"))
+  source = "The town grew quickly.{first} Its harbour was rebuilt.{second} Trade returned."
+  target =
+    "Die Stadt wuchs schnell.{first} Ihr Hafen wurde erneuert.{second} Der Handel kam zurück."
+  with_tool(() => {
+    write_file("archive.tmx", archive_of([unit("Acme", source, target)]))
+    expect run_command(command).exit_code == 0
+    expect between(output(), "<seg>", "</seg>") == [
+      "The town grew quickly.{first}",
+      "Die Stadt wuchs schnell.{first}",
+      "Its harbour was rebuilt.{tagged(1, "sup", "7–9")}",
+      "Ihr Hafen wurde erneuert.{tagged(1, "sup", "7–9")}",
+      "Trade returned.",
+      "Der Handel kam zurück.",
+    ]
+  })
+}
+
+test "decimals in bold are no footnote mark" with scenarios {
+  price = "3.{tagged(1, "b", "50")} Euro"
+  with_tool(() => check_pairs([
+    [
+      ("A ticket costs {price} at the door.", "Eine Karte kostet {price} an der Tür."),
+      ("Children go free.", "Kinder zahlen nichts."),
+    ],
+  ]))
+}
+
 test "an empty archive gives an empty memory" with scenarios {
   with_tool(() => {
     write_file("archive.tmx", archive_of([]))
