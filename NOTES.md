@@ -11,7 +11,7 @@
   blank after "Signature:" loses its underline too.
 - **Which sentence gets a mark that comes straight after a stop?** After `。`, a `①` or a straight `"`
   goes with the sentence before, which is right for a footnote or a closing quote, and wrong for a list
-  or an opening one. A footnote in plain digits, as in "left.[1] She", hides the sentence's end.
+  or an opening one.
 - **What format is the archive in?** The spec doesn't say. The command reads and writes TMX, which
   translation tools import and export.
 - **What if a paragraph's tags are already unbalanced in the archive?** Nobody can tell how far such
@@ -61,6 +61,11 @@
 - In capitals, an abbreviation may have SS or ẞ for ß, I or İ for i, and no acute accents. The word
   after its period is the next run of letters or the next number, past any punctuation, so "FIG. 3a"
   isn't cut. A ß is a lower-case letter there, even in "GRÖßE".
+- A footnote mark's digits and brackets may be wide or another script's. It may also touch a `*` or a
+  `¹` that hangs on the stop, but not a placeholder, which may be a line break. A `»` with a space
+  before it and a mark after it is a closing quote only if the paragraph has opened one with `«`.
+- Tagged digits after a listed abbreviation are an ordinary number, so "approx.**230** V." can end a
+  sentence. A mark's digits count among the numbers that the alignment goes by.
 - A paragraph stays whole if its best alignment needs anything but one to one or one to two, if a
   pair's lengths are far apart, if a pair has numbers on both sides and none in common, if a shared
   number, name or tag never meets its counterpart, or if another alignment is nearly as good.

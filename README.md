@@ -35,6 +35,13 @@ The rule has its limit: "Annex A." is still taken for an initial, and "In 1950 A
 unless a list has "A. Turing". The lists always win, so one that has `V.` or `v.` keeps "230 V." from
 ending a sentence.
 
+**Footnote marks.** A mark is digits, with any commas, dashes or spaces between them, that stand in
+square brackets or are the only text of a pair of formatting tags. Marks that touch a stop, or its
+closing quote or bracket, stay with the sentence before, as in "He left.[1]". Its end is judged as if
+they weren't there, and the lists still win. Tagged digits straight after a digit and a period, as in
+"3.**50** Euro", are no mark. That's the rule's limit: a raised mark after "in 1990." is unseen, and
+hides the sentence's end.
+
 **Clients.** A paragraph's client is its `<prop type="x-client">` or `type="client"`, in its `<tu>` or
 in one of its `<tuv>`s, or else the header's, or else `--client NAME`. If your old tool used another
 type, give `--client-property TYPE`. The first of these that names anybody then decides: the
@@ -90,8 +97,8 @@ to one, or one to two, its lengths are within the limit, and its numbers don't d
   `<tuv>`'s text is read as that language's.
 - Which language is the source, how a property's type is matched, which become `x-former-client`, and
   that a paragraph inherits from its own file's header and then from `--client`.
-- Finding sentence ends, including initials and lists. Measuring lengths, finding numbers and names,
-  choosing an alignment, and the other reasons for keeping a paragraph whole.
+- Finding sentence ends, including initials, lists, capitals and footnote marks. Measuring lengths,
+  finding numbers and names, choosing an alignment, and the other reasons for keeping a paragraph whole.
 - That a pair of tags with no text between them is kept, if it's a bookmark or a footnote. The `x`
   numbers. The text and tags inside a tag's code, as in a footnote, where an `i` that the archive used
   twice may still be used twice.

@@ -82,11 +82,18 @@ fn Pattern.matches(self, words: [Word], period: Size) -> Bool {
   }
 
   // Capitals may be a word of their own, as in "San Jose, CA. The staff".
-  not (@is_in_capitals and has_small_letter_next(words[period + 1..]))
+  not (@is_in_capitals and has_small_letter_after(words, period, start + @words.size))
 }
 
-// Whether the first word or number among these has a lower-case letter.
-fn has_small_letter_next(words: [Word]) -> Bool {
-  next = words.first_where(word => word.kind == :letters or word.is_number()) else return false
-  next.text.char_list().any(c => unicode.category(c) == :lowercase_letter)
+// Whether the word or number after the period has a lower-case letter. A footnote mark doesn't
+// count, unless it's part of the abbreviation, which stops before `end`.
+fn has_small_letter_after(words: [Word], period: Size, end: Size) -> Bool {
+  for at in period + 1..words.size {
+    word = words[at]
+    if (word.kind == :letters or word.is_number()) and (at < end or not word.is_in_mark) {
+      return word.text.char_list().any(c => unicode.category(c) == :lowercase_letter)
+    }
+  }
+
+  false
 }

@@ -2,8 +2,9 @@
 import unicode
 import ./abbreviations { Abbreviations }
 import ./lists
+import ./marks
 import ./segment { Token }
-import ./words { Word, is_parted }
+import ./words { Word, is_parted, words_of }
 
 // A stop in Chinese or Japanese needs no space after it.
 type Stop = spaced | unspaced
@@ -40,8 +41,74 @@ fn ends_in(text: Str, script: unicode.Script) -> Bool {
   text.char_list().last() is some(c) and unicode.script(c) == script
 }
 
-// Returns the position of the first word of each sentence but the first.
+// Reads the words, and finds the footnote marks that touch a stop or what hangs on it.
+pub fn words_in(tokens: [Token]) -> List<Word> {
+  var words = words_of(tokens), split_off = List<Word>()
+  var stop: Stop? = none, marks_end: Size = 0, open_quotes = 0
+  for at in 0..words.size {
+    if stop is not none and words[at].start >= marks_end and could_start_mark(words, at) {
+      marks_end = marks.end_of(tokens, words[at - 1].end)
+    }
+
+    if words[at].end <= marks_end {
+      words[at].is_in_mark = true
+    } else if words[at].start < marks_end {
+      // In Chinese or Japanese, a raised 1 may touch the next sentence's first number.
+      (mark, number) = words[at].split_at(tokens, marks_end)
+      words[at] = Word { ..mark, is_in_mark: true }
+      split_off.push(number)
+      stop = none
+    } else if words[at].kind != :punctuation {
+      stop = none
+    } else {
+      // Before a mark, only the quotes so far can tell French's closing » from German's opening
+      // one.
+      is_closing = words[at].text is "»" | "›" and open_quotes > 0
+      open_quotes += french_quotes_opened_by(words[at].text)
+      is_hanging = stop is not none and (is_closing or is_trailing(words, at, stop == :unspaced))
+      if not is_hanging { stop = stop_at(words, at) }
+    }
+  }
+
+  if split_off.is_empty() { words } else { (words + split_off).sorted_by(word => word.start) }
+}
+
+table french_quotes_opened_by(text: Str) -> Int {
+  "«" or "‹" => 1
+  "»" or "›" => -1
+  else       => 0
+}
+
+// Digits straight after a digit and a period are decimals, even if they have tags of their own.
+fn could_start_mark(words: [Word], at: Size) -> Bool {
+  if words[at].follows_space { return false }
+  [.., whole, period, decimals] = words[..=at] else return true
+  not (whole.kind == :digits
+    and period.text == "."
+    and not period.follows_space
+    and decimals.kind == :digits)
+}
+
+// Returns the position of the first word of each sentence but the first. The words have to come
+// from `words_in`.
 pub fn later_starts(words: [Word], abbreviations: Abbreviations) -> List<Size> {
+  if not words.any(word => word.is_in_mark) { return starts_among(words, abbreviations) }
+
+  // Ends are judged as if the marks weren't there. But after a listed abbreviation, what looks like
+  // one may be the number in "No. 5" or "approx. 230 V".
+  var kept = List<Size>(), is_listed = false
+  for at, word in words {
+    if not word.is_in_mark {
+      is_listed = word.text == "." and abbreviations.covers(words, at)
+    }
+
+    if is_listed or not word.is_in_mark { kept.push(at) }
+  }
+
+  starts_among(kept.map(at => words[at]), abbreviations).map(start => kept[start])
+}
+
+fn starts_among(words: [Word], abbreviations: Abbreviations) -> List<Size> {
   labels = lists.labels_in(
     words,
     at => stop_at(words, at) is not none and not is_abbreviated(words, at, abbreviations),

@@ -1,7 +1,6 @@
 import random { Rng }
 import ./notation { segment_of, shown, tokens_of }
 import ./segment { Piece, plain_text }
-import ./words { words_of }
 
 const list = """
   // Titles
@@ -17,7 +16,7 @@ fn pieces_of(text: Str, list_text: Str) -> List<Piece> {
   var abbreviations = Abbreviations.new()
   abbreviations.add_list(list_text)
   whole = segment_of(text)
-  words = words_of(whole.tokens)
+  words = words_in(whole.tokens)
   cuts = later_starts(words, abbreviations).map(start => cut_before(whole.tokens, words, start))
   whole.cut(cuts)
 }
@@ -445,6 +444,11 @@ test "the lists win over a mark, which may be the number that they mean" {
   check("See {each("No", "NO")}.<1>5</1> Main Street.|Go.")
   check("It has approx.<1>230</1> V.|Go.")
   expect split("See Ref.[1] Table 2.", list_text: "Ref. [#]") == "See Ref.[1] Table 2."
+}
+
+test "a raised mark may touch the number after it" {
+  expect split("好。<1>4, 5</1>60个人。") == "好。<1>4, 5</1>|60个人。"
+  check("Good?<1>4, 5</1>60 more came.")
 }
 
 test "a mark's tags may hold a placeholder after its digits" { check("Stop.<1>1<2/></1>|Go.") }

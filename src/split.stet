@@ -6,7 +6,6 @@ import ./evidence { Sentence }
 import ./inline { Formatted }
 import ./segment { Piece, joined, joined_formatting, part_start }
 import ./sentences
-import ./words { words_of }
 
 // Why a paragraph can't be aligned at all.
 pub table Obstacle  | message: Str {
@@ -29,7 +28,7 @@ fn find_sentences(text: Formatted, abbreviations: Abbreviations) -> Sentences {
   }
 
   tokens = text.segment.tokens
-  words = words_of(tokens)
+  words = sentences.words_in(tokens)
   starts = sentences.later_starts(words, abbreviations)
   cuts = starts.map(start => sentences.cut_before(tokens, words, start))
   var all = List<Sentence>()

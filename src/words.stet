@@ -12,6 +12,7 @@ pub data Word {
   end: Size,
   follows_space: Bool,
   follows_line_break: Bool,
+  is_in_mark: Bool = false,  // whether it's part of a footnote mark that hangs on a stop
 }
 
 fn kind_of(category: unicode.Category) -> Kind {
@@ -87,6 +88,15 @@ pub fn words_of(tokens: [Token]) -> List<Word> {
 // Whether there's a gap before this position. A placeholder counts, since it may be a line break.
 pub fn is_parted(words: [Word], at: Size) -> Bool {
   at >= words.size or words[at].follows_space or words[at - 1].kind == :placeholder
+}
+
+// Makes two words of one, at a position among the tokens that's inside it.
+pub fn Word.split_at(self, tokens: [Token], at: Size) -> (Word, Word) {
+  (head, tail) = (words_of(tokens[@start..at])[0].text, words_of(tokens[at..@end])[0].text)
+  (
+    Word { ..self, text: head, end: at },
+    Word { ..self, text: tail, start: at, follows_space: false, follows_line_break: false },
+  )
 }
 
 pub fn Word.has_capital(self) -> Bool {

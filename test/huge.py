@@ -5,7 +5,7 @@ import subprocess
 
 
 def check(source, target, summary):
-    with open("archive.tmx", "w") as file:
+    with open("archive.tmx", "w", encoding="utf-8") as file:
         file.write(f'<tmx><body><tu><tuv lang="en"><seg>{source}</seg></tuv>')
         file.write(f'<tuv lang="de"><seg>{target}</seg></tuv></tu></body></tmx>')
     arguments = "archive.tmx -a . -o out.tmx -r report.csv".split()
@@ -25,5 +25,9 @@ dots = "One. " + "." * 500_000 + "Two"
 check(dots, dots, "Sentence pairs from the rest: 2")
 steps = "".join(f"{number % 999}. Go\n" for number in range(200_000))
 check(steps, steps, "Sentence pairs from the rest: 1\n")
+notes = "".join(f"好。<hi>{number % 9}</hi>{number}个" for number in range(50_000))
+check(notes, notes, "Sentence pairs from the rest: 50001")
+marks = "One." + '<bpt i="1"/><hi>1</hi>' * 50_000 + " Two" + '<ept i="1"/>' * 50_000
+check(marks, marks, "Sentence pairs from the rest: 2")
 strays = '<bpt i="1"/>a' * 50_000 + '<ept i="2"/>' * 50_000
 check(strays, strays, "Left whole and reported: 1")
