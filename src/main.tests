@@ -341,6 +341,20 @@ test "decimals in bold are no footnote mark" with scenarios {
   ]))
 }
 
+test "a prefix that's declared on <body> is declared in the pairs" with scenarios {
+  with_tool(() => {
+    write_file(
+      "archive.tmx",
+      manuals("", [prop("x-client", "Acme")])
+        .replace("<body>", `<body xmlns:m="urn:m">`)
+        .replace("<tu>", `<tu m:status="ok">`),
+    )
+    outcome = run_command(command)
+    expect outcome.exit_code == 0 and outcome.stderr.contains("Entries written: 1")
+    expect between(output(), "<tu ", " segtype") == [`xmlns:m="urn:m" m:status="ok"`]
+  })
+}
+
 test "an empty archive gives an empty memory" with scenarios {
   with_tool(() => {
     write_file("archive.tmx", archive_of([]))
