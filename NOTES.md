@@ -43,6 +43,8 @@
 8. Work that names its own client is never filed under one from its header or from `--client`, and no
    client's name on a paragraph is lost.
 9. A listed abbreviation in text that's all capitals never ends a sentence.
+10. If an XML parser that knows namespaces reads my archives, it reads the pairs too. Each prefix that's
+    passed on is declared there, with the meaning that it had.
 
 ## Other rules that a user would notice
 - A sentence ends at `.`, `!`, `?`, `…` or another script's stop, unless a word in lower case follows.
@@ -85,6 +87,11 @@
   step mean no client, and if that step is `--client-property`'s, each `x-client` is a former one.
 - A combined pair stands where it first occurred. It keeps every different note and property, and the
   first value of each attribute, such as a date.
+- A `<tu>` declares the prefixes that were in force around it, and any element declares those in its
+  own names. Tags whose prefixes mean different things aren't identical. A prefix that the archive
+  never declared is passed on undeclared.
+- In a combined pair, two attributes are the same if their namespace and name are, whatever their
+  prefixes. One whose prefix already means something else there gets a number after that prefix.
 - Of a file's header, only the client, source language and data type are passed on. An input's own
   `x-occurrence` properties are dropped.
 - If a paragraph has a client, the client properties of its `<tu>` that name that one, or are blank,

@@ -103,13 +103,14 @@ to one, or one to two, its lengths are within the limit, and its numbers don't d
   numbers. The text and tags inside a tag's code, as in a footnote, where an `i` that the archive used
   twice may still be used twice.
 - How an element, a place or a report's row is spelled as XML, JSON or CSV. The header, the
-  attributes, each language's own notes, and the file name and line that are recorded.
+  attributes, namespaces, each language's own notes, and the file name and line that are recorded.
 - That every entry and row then reaches its file, and that a crash never leaves half a file of pairs.
 
 test/rejoin.py checks the rules again on the written files, with independent parsers. It draws several
 archives in up to three languages, with overlapping, unpaired and mid-word tags, notes, and clients
 from paragraphs, headers and options. It also checks which sentences were paired. test/damage.py
-compares the XML reader with Python's, on slightly damaged archives.
+compares the XML reader with Python's, on slightly damaged archives. test/namespaces.py declares and uses
+prefixes on every kind of element, and checks that each name means the same in the pairs.
 
 The alignment doesn't understand either language. On paragraphs made from real software translations
 into German, French and Japanese, 89 to 97% were aligned correctly, under 1% wrongly, and the rest

@@ -69,7 +69,7 @@ pub fn each_paragraph<E>(text: Str, rule: ClientRule, visit: fn(Paragraph) fails
     }
 
     if section.element.name != "body" { fail reader.error_at(section.element, "expected <body>") }
-    defaults = defaults_of(root.element, header, rule)
+    defaults = defaults_of(section, header, rule)
     while reader.next_child(section) is some(start) {
       number += 1
       unit = reader.finish(start)
@@ -80,10 +80,10 @@ pub fn each_paragraph<E>(text: Str, rule: ClientRule, visit: fn(Paragraph) fails
   reader.expect_end()
 }
 
-fn defaults_of(root: Element, header: Element, rule: ClientRule) -> Defaults {
+fn defaults_of(body: xml.Start, header: Element, rule: ClientRule) -> Defaults {
   claim result.client == rule.client_of(header, rule.fallback)
 
-  var attributes = root.attributes.filter((name, _) => name.starts_with("xmlns:"))
+  var attributes = copy body.scope.value
   if header.attributes.get("datatype") is some(datatype) { attributes["datatype"] = datatype }
   client = rule.client_of(header, rule.fallback)
   Defaults { source_language: header.attributes.get("srclang"), client, attributes }

@@ -2,6 +2,7 @@
 import json
 import ./archive { Metadata }
 import ./memory { Half, Key, Memory, Occurrence }
+import ./namespaces
 import ./xml { Attributes, Element }
 
 pub fn write_tmx<E>(memory: Memory, add: fn([u8]) fails E) {
@@ -115,12 +116,6 @@ fn merged_details(all: [Metadata]) -> List<Text> {
   details.keys()
 }
 
-// Keeps the first value of each attribute.
 fn merged_attributes(all: [Metadata]) -> Attributes {
-  var attributes: Attributes = Map()
-  for metadata in all {
-    for name, value in metadata.attributes { _ = attributes.get_or_insert(name, value) }
-  }
-
-  attributes
+  namespaces.merged_attributes(all.map(metadata => metadata.attributes))
 }

@@ -1,16 +1,18 @@
 // As much of XML as a translation memory needs. A document type is skipped, so no entity that it
 // declares is ever expanded or fetched.
 import scan
+import ./namespaces { Scope }
 
 pub type Attributes = Map<Text, Text>
 
-// `offset` is where it starts in the text that it was read from.
+// `offset` is where it starts in the text that it was read from. One that was read declares the
+// prefixes that it uses, even if the text declared them further out.
 pub data Element { name: Text, attributes: Attributes, children: List<Node> = [], offset: Size = 0 }
 
 pub type Node = text(Text) | element(Element)
 
 // An element whose children are still to be read. `is_empty` means that it was written as <a/>.
-pub data Start { element: Element, is_empty: Bool }
+pub data Start { element: Element, is_empty: Bool, scope: Scope }
 
 // Reads the outer elements a child at a time, so that a large file never becomes one tree.
 pub type Reader { input: scan.Scanner }
@@ -47,7 +49,7 @@ pub fn Reader.read_root(edit self) -> Start {
   @skip_blank()
   if @input.eat("<!DOCTYPE") { @skip_doctype() }
   @skip_blank()
-  @read_start()
+  @read_start(Frozen.of(Map()))
 }
 
 // Its declarations are between [ and ]. Comments and quotes may hold any character.
@@ -75,7 +77,7 @@ pub fn Reader.expect_end(edit self) {
 pub fn Reader.next_child(edit self, parent: Start) -> Start? {
   if parent.is_empty { return none }
   @skip_blank()
-  if @read_end(parent.element) { none } else { @read_start() }
+  if @read_end(parent.element) { none } else { @read_start(parent.scope) }
 }
 
 // Reads the rest of an element.
@@ -93,7 +95,7 @@ pub fn Reader.finish(edit self, take start: Start) -> Element {
       text.add(@input.eat_until_one_of(text_ends))
     } else if not @skip_comment() {
       if not text.is_empty() { element.children.push(:text(replace(edit text, ""))) }
-      child = @read_start()
+      child = @read_start(start.scope)
       element.children.push(:element(@finish(child)))
     }
   }
@@ -148,13 +150,17 @@ fn can_follow_in_name(c: Char) -> Bool {
   c is '0'..='9' | '-' | '.' | '\u{b7}' | '\u{300}'..='\u{36f}' | '\u{203f}' | '\u{2040}'
 }
 
-fn Reader.read_start(edit self) -> Start {
+fn Reader.read_start(edit self, outer: Scope) -> Start {
   offset = @input.offset()
   if not @input.eat("<") { fail @input.error("expected an element") }
   var element = Element { name: @read_name(), attributes: Map(), offset }
   loop {
-    if @input.eat_token("/>") { return Start { element, is_empty: true } }
-    if @input.eat_token(">") { return Start { element, is_empty: false } }
+    is_empty = @input.eat_token("/>")
+    if is_empty or @input.eat_token(">") {
+      scope = namespaces.declare_prefixes(edit element, outer)
+      return Start { element, is_empty, scope }
+    }
+
     name = @read_name()
     if element.attributes.has(name) { fail @input.error("the attribute {name} is given twice") }
     @input.expect_token("=")
