@@ -28,6 +28,26 @@ test "a document type may have ] or > in a comment or in quotes" {
   expect problem("<!DOCTYPE a {doctype}><a/>") == "none"
 }
 
+test "a document type may declare a prefix, as an attribute's default" {
+  document = """
+    <!DOCTYPE a [
+      <!ATTLIST a xmlns:i CDATA #IMPLIED size (s | m) "s" title CDATA '&own; > xmlns:i "no"'
+                  xmlns:m CDATA #FIXED "urn:m" xmlns:n CDATA 'urn:unused'>
+      <!ATTLIST a xmlns:m CDATA "urn:late">
+      <!ATTLIST c xmlns:m CDATA "urn:c">
+    ]>
+    <a xmlns:n="urn:n"><m:b n:x="1"/><c m:x="1"/></a>
+    """
+  expect parse(document).source()
+    == `<a xmlns:n="urn:n" xmlns:m="urn:m"><m:b n:x="1" xmlns:n="urn:n" xmlns:m="urn:m"></m:b>`
+      + `<c m:x="1" xmlns:m="urn:c"></c></a>`
+}
+
+test "XML 1.1 can take a declaration back, which the XML 1.0 that's written can't" {
+  expect parse(`<?xml version="1.1"?><a xmlns:m="urn:m"><b xmlns:m=""/></a>`).source()
+    == `<a xmlns:m="urn:m"><b></b></a>`
+}
+
 test "a no-break space isn't part of a name" {
   expect problem("<a \u{a0}b='1'/>") == "1: expected a name"
 }
