@@ -89,7 +89,7 @@
   first value of each attribute, such as a date.
 - A `<tu>` declares the prefixes that were in force around it, and any element declares those in its
   own names. Tags whose prefixes mean different things aren't identical. A prefix that the archive
-  never declared is passed on undeclared.
+  never declared is passed on undeclared. Its document type can declare one, in an `<!ATTLIST>`.
 - In a combined pair, two attributes are the same if their namespace and name are, whatever their
   prefixes. One whose prefix already means something else there gets a number after that prefix.
 - Of a file's header, only the client, source language and data type are passed on. An input's own

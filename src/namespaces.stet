@@ -17,6 +17,9 @@ fn qualified(name: Str, declarations: Attributes) -> Qualified? {
 // Makes the element declare each prefix in its own name and its attributes' names, so that it means
 // the same wherever it's put. Returns the scope inside it.
 pub fn declare_prefixes(edit element: Element, outer: Scope) -> Scope {
+  // Only XML 1.1 can take a declaration back, and then nothing inside uses it.
+  element.attributes.retain((name, value) => not (name.starts_with("xmlns:") and value.is_empty()))
+
   var scope = outer
   for name, value in element.attributes {
     if name.starts_with("xmlns:") { scope.edit_value(declarations => declarations[name] = value) }

@@ -1,5 +1,5 @@
-// As much of XML as a translation memory needs. A document type is skipped, so no entity that it
-// declares is ever expanded or fetched.
+// As much of XML as a translation memory needs. Only prefixes are read from a document type, so no
+// entity that it declares is ever expanded or fetched.
 import scan
 import ./namespaces { Scope }
 
@@ -15,10 +15,14 @@ pub type Node = text(Text) | element(Element)
 pub data Start { element: Element, is_empty: Bool, scope: Scope }
 
 // Reads the outer elements a child at a time, so that a large file never becomes one tree.
-pub type Reader { input: scan.Scanner }
+pub type Reader {
+  input: scan.Scanner,
+  default_prefixes: Map<Text, Attributes> = Map(),  // from the document type, by element
+}
 
 const spaces = ascii_set(" \t\n")
 const name_ends = ascii_set(" \t\n<>/=&\"'!?;,()[]")
+const keyword_ends = ascii_set(" \t\n\"'<>[]")
 const text_ends = ascii_set("<&")
 const value_ends = ascii_set("<&\"'\t\n")
 
@@ -47,16 +51,17 @@ pub fn Reader.error_at(self, element: Element, message: Str) -> scan.ParseError 
 
 pub fn Reader.read_root(edit self) -> Start {
   @skip_blank()
-  if @input.eat("<!DOCTYPE") { @skip_doctype() }
+  if @input.eat("<!DOCTYPE") { @read_doctype() }
   @skip_blank()
   @read_start(Frozen.of(Map()))
 }
 
 // Its declarations are between [ and ]. Comments and quotes may hold any character.
-fn Reader.skip_doctype(edit self) {
+fn Reader.read_doctype(edit self) {
   var is_in_brackets = false
   loop {
     if @skip_comment() { continue }
+    if @input.eat("<!ATTLIST") { @read_attribute_list() }
     match @input.next() {
       none => fail @input.error("expected >")
       some(quote) if quote is '"' | '\'' => _ = @read_through("{quote}")
@@ -66,6 +71,31 @@ fn Reader.skip_doctype(edit self) {
       else => {}
     }
   }
+}
+
+// Reads up to the end of an <!ATTLIST …>, and keeps the default values of xmlns:… attributes.
+fn Reader.read_attribute_list(edit self) {
+  element = @read_keyword()
+  var declaration: Text? = none
+  loop {
+    word = @read_keyword()
+    if word.starts_with("xmlns:") { declaration = word }
+    if word is "#IMPLIED" | "#REQUIRED" { declaration = none }
+    if not word.is_empty() { continue }
+
+    if @input.peek_byte() is not some('"' | '\'') { return }
+    if declaration.take() is some(name) {
+      value = @read_value()
+      _ = @default_prefixes.get_or_insert(element, Map()).get_or_insert(name, value)
+    } else if @input.next() is some(quote) {
+      _ = @read_through("{quote}")
+    }
+  }
+}
+
+fn Reader.read_keyword(edit self) -> Text {
+  @input.skip_while(spaces)
+  @input.eat_until_one_of(keyword_ends)
 }
 
 pub fn Reader.expect_end(edit self) {
@@ -157,6 +187,10 @@ fn Reader.read_start(edit self, outer: Scope) -> Start {
   loop {
     is_empty = @input.eat_token("/>")
     if is_empty or @input.eat_token(">") {
+      if @default_prefixes.get(element.name) is some(defaults) {
+        for name, value in defaults { _ = element.attributes.get_or_insert(name, value) }
+      }
+
       scope = namespaces.declare_prefixes(edit element, outer)
       return Start { element, is_empty, scope }
     }
