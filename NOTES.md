@@ -1,34 +1,14 @@
 # Notes
 
 ## Open questions
-- **Is length alone convincing?** We take it to be. So two sentences of like length that changed
-  places, and share no number, name or tag with their translations, are paired wrongly and not
-  reported. Asking for such evidence in each pair would leave most plain prose whole.
-- **Are a header's notes and properties part of the context?** We assume not, so a project's name
-  there isn't passed on. They could be copied to each pair.
-- **Does formatting matter if it covers only whitespace at a piece's edge?** We assume not, since most
-  of it is a stray bold space, and keeping it would make equal sentences differ. But the underlined
-  blank after "Signature:" loses its underline too.
-- **Which sentence gets a mark that comes straight after a stop?** After `。`, a `①` or a straight `"`
-  goes with the sentence before, which is right for a footnote or a closing quote, and wrong for a list
-  or an opening one.
-- **What format is the archive in?** The spec doesn't say. The command reads and writes TMX, which
-  translation tools import and export.
-- **What if a paragraph's tags are already unbalanced in the archive?** Nobody can tell how far such
-  formatting reaches, so the paragraph stays whole and is reported. The tag without a partner is
-  written as `<it>`, which is TMX's element for that, so every `<bpt>` still has its `<ept>`. A tag
-  inside another's code, as in a footnote, needs its partner inside that same code.
-- **Do two paragraphs with no client belong to the same client?** We assume not, so their pairs are
-  never combined.
-- **Does "pairs never cross" apply to the order of the output file?** We take it to be about the two
-  languages of a paragraph. A combined pair is written only once, so there the piece numbers give the
-  order, and not the position in the file.
-- **In the rule for initials, what's a number?** We take it to be digits in any script, or a fraction
-  as in "¼ W.". A raised digit isn't one, since it may be a footnote mark, and nor is a word or a
-  Roman numeral.
-- **Is a placeholder (`<ph>`) one of the formatting tags that this rule looks through?** We assume not,
-  since it stands for something, such as a picture or a line break. A capital straight after one is
-  taken for an initial.
+- **Should an overruled `client` become `x-former-client` too?** The rule names only `x-client`, so a
+  `client` that `--client-property` overrules keeps its type, beside the new `x-client`.
+- **Should a raised mark be seen if its tags also cover the space after it?** We assume not, since its
+  digits aren't then the tags' only text. It hides the sentence's end, and so do two raised marks with
+  a plain comma between them.
+- **What if an archive uses a prefix that it doesn't declare?** It's passed on undeclared, since nobody
+  knows its meaning. That breaks rule 10 if the declaration is in a DTD file or an entity, which some
+  parsers read and the command doesn't. Such an archive could be refused instead.
 
 ## Rules that must always hold
 1. Joining a paragraph's pieces gives me back its exact wording, in both languages.
@@ -43,10 +23,11 @@
 8. Work that names its own client is never filed under one from its header or from `--client`, and no
    client's name on a paragraph is lost.
 9. A listed abbreviation in text that's all capitals never ends a sentence.
-10. If an XML parser that knows namespaces reads my archives, it reads the pairs too. Each prefix that's
-    passed on is declared there, with the meaning that it had.
+10. If an XML parser that knows namespaces reads my archives, it reads the pairs too. Each prefix
+    that's passed on is declared there, with the meaning that it had.
 
 ## Other rules that a user would notice
+- Archives and pairs are TMX.
 - A sentence ends at `.`, `!`, `?`, `…` or another script's stop, unless a word in lower case follows.
   Only a Chinese or Japanese stop needs no gap after it. A colon or a line break alone doesn't end a
   sentence, and nor does the period of an initial or of a list's number.
@@ -54,6 +35,9 @@
   as one only if it's one of two that count up, and each starts a line or follows a placeholder, a
   stop, a comma or a semicolon. The first may follow a colon too, but "Least: 1. Most: 2." is cut.
 - A semicolon is a stop only after a Greek word, and a wide period `．` only after hiragana.
+- In the rule for initials, a number is digits in any script, or a fraction as in "¼ W.". A raised
+  digit isn't one, and nor is a word or a Roman numeral. That rule doesn't look through a placeholder
+  (`<ph>`), so a capital straight after one is taken for an initial.
 - A second initial needs its period straight after it, so "Press Ctrl+S. A .txt file is saved." is cut.
 - A word ends where a script with capitals meets one without, so a Latin name or abbreviation is found
   inside Japanese. One capital that touches such text is no initial, unless a second follows.
@@ -63,39 +47,45 @@
 - In capitals, an abbreviation may have SS or ẞ for ß, I or İ for i, and no acute accents. The word
   after its period is the next run of letters or the next number, past any punctuation, so "FIG. 3a"
   isn't cut. A ß is a lower-case letter there, even in "GRÖßE".
-- A footnote mark's digits and brackets may be wide or another script's. It may also touch a `*` or a
-  `¹` that hangs on the stop, but not a placeholder, which may be a line break. A `»` with a space
-  before it and a mark after it is a closing quote only if the paragraph has opened one with `«`.
+- A footnote mark may have any script's digits, and wide brackets. It may also touch a `*` or a `¹`
+  that hangs on the stop, but not a placeholder, which may be a line break. A `»` with a space before
+  it and a mark after it is a closing quote only if the paragraph has opened one with `«`.
+- After `。`, a `①` or a straight `"` goes with the sentence before, even if it opens a list or a quote.
 - Tagged digits after a listed abbreviation are an ordinary number, so "approx.**230** V." can end a
   sentence. A mark's digits count among the numbers that the alignment goes by.
+- Length alone can be convincing. So two sentences of like length that changed places, and share no
+  number, name or tag with their translations, are paired wrongly and not reported.
 - A paragraph stays whole if its best alignment needs anything but one to one or one to two, if a
   pair's lengths are far apart, if a pair has numbers on both sides and none in common, if a shared
   number, name or tag never meets its counterpart, or if another alignment is nearly as good.
 - A paragraph also stays whole if a side has only whitespace, tags and invisible characters, if it
   hasn't exactly two `<tuv>`s, or if it has an `<it>` or a `<ut>`, even in a footnote. A paragraph of
   one sentence is judged like any other.
+- A paragraph whose tags are already unbalanced stays whole too. The tag without a partner is written
+  as `<it>`. A tag inside another's code, as in a footnote, needs its partner inside that same code.
 - The usual ratio of two languages' lengths is learned from all the archives in a run, so a
   borderline paragraph may be judged differently in another run.
 - The source language is the paragraph's `srclang`, or else the header's, or else the first one.
 - Only TMX's inline elements are formatting. HTML that's stored as plain text is wording.
-- The whitespace around a piece loses its formatting. But a pair of tags is kept if it has only tags
-  between them, as a bookmark does, or text of its own in a `<sub>`, as a footnote does. Tags are
-  numbered afresh in each pair.
+- The whitespace around a piece loses its formatting, even the underlined blank after "Signature:". But
+  a pair of tags is kept if it has only tags between them, as a bookmark does, or text of its own in a
+  `<sub>`, as a footnote does. Tags are numbered afresh in each pair.
 - Pairs are identical if their languages, text and tags are, with a tag's attributes in the same order.
-  A whole paragraph is never combined with a sentence pair.
+  A whole paragraph is never combined with a sentence pair, and pairs with no client are never combined.
 - Clients' names are compared exactly, apart from whitespace around them. Several at the deciding
   step mean no client, and if that step is `--client-property`'s, each `x-client` is a former one.
 - A combined pair stands where it first occurred. It keeps every different note and property, and the
-  first value of each attribute, such as a date.
+  first value of each attribute, such as a date. So it's the piece numbers that give a paragraph's
+  order, and not the position in the file.
 - A `<tu>` declares the prefixes that were in force around it, and any element declares those in its
-  own names. Tags whose prefixes mean different things aren't identical. A prefix that the archive
-  never declared is passed on undeclared. Its document type can declare one, in an `<!ATTLIST>`.
+  own names. Tags whose prefixes mean different things aren't identical. An `<!ATTLIST>` in the
+  archive can declare a prefix too.
 - In a combined pair, two attributes are the same if their namespace and name are, whatever their
   prefixes. One whose prefix already means something else there gets a number after that prefix.
-- Of a file's header, only the client, source language and data type are passed on. An input's own
-  `x-occurrence` properties are dropped.
+- Of a file's header, only the client, source language and data type are passed on, and not its notes
+  or other properties. An input's own `x-occurrence` properties are dropped.
 - If a paragraph has a client, the client properties of its `<tu>` that name that one, or are blank,
-  are replaced by a single `x-client`. A `client` that `--client-property` overrules keeps its type.
+  are replaced by a single `x-client`.
 - A cell of the report that a spreadsheet might run as a formula gets a `'` in front.
 - An archive that isn't well-formed TMX, or nests more than 200 elements deep, stops the run before
   anything is written. So does naming an archive twice, by any path or link. A slip that can't change

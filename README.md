@@ -32,8 +32,8 @@ another lone capital and period come next, as in "In 1723 J. S. Bach". "20 °C."
 too. Formatting tags make no difference.
 
 The rule has its limit: "Annex A." is still taken for an initial, and "In 1950 A. Turing" is cut
-unless a list has "A. Turing". The lists always win, so one that has `V.` or `v.` keeps "230 V." from
-ending a sentence.
+unless a list has "A. Turing". "Hans-J. Meier" is cut too. The lists always win, so one that has `V.`
+or `v.` keeps "230 V." from ending a sentence.
 
 **Footnote marks.** A mark is digits, with any commas, dashes or spaces between them, that stand in
 square brackets or are the only text of a pair of formatting tags. Marks that touch a stop, or its

@@ -66,6 +66,7 @@ test "an initial's accent may be a character of its own" { check("Read E\u{301}.
 test "the rule for initials has its limits" {
   check("See Annex A. It helps.")
   check("In 1950 A.|Turing wrote.")
+  check("Ask Hans-J.|Meier.")
   check("It is {each("230 V", "4K", "USB-C")}. J. Smith says so.")
   check("It is 20 °C.|J. Smith says so.")
   check("See page 5<1/>A. Smith wrote it.")
