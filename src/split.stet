@@ -32,7 +32,11 @@ fn find_sentences(text: Formatted, abbreviations: Abbreviations) -> Sentences {
   starts = sentences.later_starts(words, abbreviations)
   cuts = starts.map(start => sentences.cut_before(tokens, words, start))
   var all = List<Sentence>()
-  for index, piece in text.cut(cuts) {
+  pieces = text.cut(cuts)
+  for index, piece in pieces {
+    invariant all.size == index
+    invariant every n in 0..index { all[n].length == evidence.length_of(pieces[n].body.tokens) }
+
     first = if index == 0 { 0 } else { starts[index - 1] }
     end = if index == starts.size { words.size } else { starts[index] }
     all.push(Sentence.of(piece.body.tokens, words[first..end], tag => text.tags[tag].key()))
