@@ -70,8 +70,8 @@ language. A paragraph that stayed whole is in the same file, with `segtype="para
 - *Clients.* A paragraph or a header gets the client that it names by `--client-property`, or else
   the one that it names in the usual way, or else what it inherits. With several at that step it gets
   none. A paragraph that names a client is never filed under one that it doesn't name. Each name in
-  its `<tu>` becomes its client or stays in a property. A `<tuv>`'s properties are all read, but
-  writing them is only tested.
+  its `<tu>` becomes its client or stays in a property, unless that's an `x-occurrence`. A `<tuv>`'s
+  properties are all read, but writing them is only tested.
 - *Cutting.* Both languages are cut just where the chosen alignment says, so piece n of one holds the
   sentences that were matched with piece n of the other. Joined in order, the pieces give back the
   exact wording, and only whitespace is left outside them.
@@ -95,10 +95,12 @@ to one, or one to two, its lengths are within the limit, and its numbers don't d
 **Where the proofs stop.** They don't rule out a panic. All of this is only tested:
 - Decoding and parsing the XML, finding each `<tu>`, and turning inline elements into tags. That each
   `<tuv>`'s text is read as that language's.
-- Which language is the source, how a property's type is matched, which become `x-former-client`, and
-  that a paragraph inherits from its own file's header and then from `--client`.
+- Which language is the source, how a property's type is matched, and which become `x-former-client`.
+  That `--client-property` reaches the rule for clients, and that a paragraph inherits from its own
+  file's header and then from `--client`.
 - Finding sentence ends, including initials, lists, capitals and footnote marks. Measuring lengths,
-  finding numbers and names, choosing an alignment, and the other reasons for keeping a paragraph whole.
+  finding numbers and names, choosing an alignment, and the other reasons for keeping a paragraph
+  whole.
 - That a pair of tags with no text between them is kept, if it's a bookmark or a footnote. The `x`
   numbers. The text and tags inside a tag's code, as in a footnote, where an `i` that the archive used
   twice may still be used twice.
@@ -109,8 +111,8 @@ to one, or one to two, its lengths are within the limit, and its numbers don't d
 test/rejoin.py checks the rules again on the written files, with independent parsers. It draws several
 archives in up to three languages, with overlapping, unpaired and mid-word tags, notes, and clients
 from paragraphs, headers and options. It also checks which sentences were paired. test/damage.py
-compares the XML reader with Python's, on slightly damaged archives. test/namespaces.py declares and uses
-prefixes on every kind of element, and checks that each name means the same in the pairs.
+compares the XML reader with Python's, on slightly damaged archives. test/namespaces.py declares and
+uses prefixes on every kind of element, and checks that each name means the same in the pairs.
 
 The alignment doesn't understand either language. On paragraphs made from real software translations
 into German, French and Japanese, 89 to 97% were aligned correctly, under 1% wrongly, and the rest
