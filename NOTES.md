@@ -1,14 +1,11 @@
 # Notes
 
 ## Open questions
-- **Should an overruled `client` become `x-former-client` too?** The rule names only `x-client`, so a
-  `client` that `--client-property` overrules keeps its type, beside the new `x-client`.
-- **Should a raised mark be seen if its tags also cover the space after it?** We assume not, since its
-  digits aren't then the tags' only text. It hides the sentence's end, and so do two raised marks with
-  a plain comma between them.
-- **What if an archive uses a prefix that it doesn't declare?** It's passed on undeclared, since nobody
-  knows its meaning. That breaks rule 10 if the declaration is in a DTD file or an entity, which some
-  parsers read and the command doesn't. Such an archive could be refused instead.
+- **Should a `'` that's really in the text count before `=`, `+`, `-` or `@`?** We assume not. Once
+  marks and line breaks are edited, it can't be told from the report's. So one row decides both `=A1`
+  and `'=A1`, and each keeps its own text.
+- **Is a row with more or fewer cells than the header broken CSV?** We assume so, since its decision
+  may have slid into a column that's ignored.
 
 ## Rules that must always hold
 1. Joining a paragraph's pieces gives me back its exact wording, in both languages.
@@ -16,15 +13,21 @@
    the sentences that were matched with its partner's.
 3. Every piece has balanced tags, and every word keeps the formatting that it had.
 4. Two pairs are combined only if they're identical and belong to the same client.
-5. A paragraph that doesn't align convincingly stays whole, and the report tells me about it.
-6. None of my work is lost: every paragraph is in the output, and my archive is never changed.
+5. A paragraph that doesn't align convincingly stays whole, unless I've cut it myself, and the report
+   tells me about it.
+6. None of my work is lost: every paragraph is in the output, and my archive and my cuts are never
+   changed.
 7. A capital that's no initial, by the rule in README.md, never hides a sentence's end, in either
    language.
 8. Work that names its own client is never filed under one from its header or from `--client`, and no
    client's name on a paragraph is lost.
-9. A listed abbreviation in text that's all capitals never ends a sentence.
+9. A listed abbreviation in text that's all capitals never ends a sentence, unless I cut there.
 10. If an XML parser that knows namespaces reads my archives, it reads the pairs too. Each prefix
     that's passed on is declared there, with the meaning that it had.
+11. A paragraph that I've cut is cut at my marks and nowhere else. Its wording and formatting come
+    from the archive, never from my file.
+12. A paragraph that no row decides is cut just as it is without `--cuts`.
+13. No decision is dropped silently: it's carried out, or I'm told its row.
 
 ## Other rules that a user would notice
 - Archives and pairs are TMX.
@@ -50,6 +53,8 @@
 - A footnote mark may have any script's digits, and wide brackets. It may also touch a `*` or a `¹`
   that hangs on the stop, but not a placeholder, which may be a line break. A `»` with a space before
   it and a mark after it is a closing quote only if the paragraph has opened one with `«`.
+- A raised mark isn't seen if its tags also cover the space after it, so it hides the sentence's end.
+  So do two raised marks with a plain comma between them.
 - After `。`, a `①` or a straight `"` goes with the sentence before, even if it opens a list or a quote.
 - Tagged digits after a listed abbreviation are an ordinary number, so "approx.**230** V." can end a
   sentence. A mark's digits count among the numbers that the alignment goes by.
@@ -74,19 +79,36 @@
   A whole paragraph is never combined with a sentence pair, and pairs with no client are never combined.
 - Clients' names are compared exactly, apart from whitespace around them. Several at the deciding
   step mean no client, and if that step is `--client-property`'s, each `x-client` is a former one.
+- A `client` property that `--client-property` overrules keeps its type, beside the new `x-client`.
 - A combined pair stands where it first occurred. It keeps every different note and property, and the
   first value of each attribute, such as a date. So it's the piece numbers that give a paragraph's
   order, and not the position in the file.
 - A `<tu>` declares the prefixes that were in force around it, and any element declares those in its
   own names. Tags whose prefixes mean different things aren't identical. An `<!ATTLIST>` in the
   archive can declare a prefix too.
+- An archive is refused as damaged if it uses a prefix that it doesn't declare, on a `<tu>`, a `<tuv>`,
+  a tag, or a note or property that's passed on. A declaration in a DTD file or an entity isn't read.
+  Such a prefix does no harm elsewhere, as in the header or on a `<seg>` itself.
 - In a combined pair, two attributes are the same if their namespace and name are, whatever their
   prefixes. One whose prefix already means something else there gets a number after that prefix.
 - Of a file's header, only the client, source language and data type are passed on, and not its notes
   or other properties. An input's own `x-occurrence` properties are dropped.
 - If a paragraph has a client, the client properties of its `<tu>` that name that one, or are blank,
   are replaced by a single `x-client`.
-- A cell of the report that a spreadsheet might run as a formula gets a `'` in front.
+- A cell of the report that a spreadsheet might run as a formula gets a `'` in front. So does such a
+  part of a cell, after a line break, a tab, a comma or a semicolon.
+- The report's `decision` is always empty, even for a paragraph that was decided.
+- In the cuts, a column's name is matched in any case and trimmed, and each of the three may stand only
+  once. Rows are numbered as in a spreadsheet, so a blank line counts and a line break in a cell
+  doesn't. The file is in UTF-8, or UTF-16 with a byte-order mark.
+- Capitals, accents and invisible characters count in a row's wording, and its languages don't. In
+  `|||`, the first two are the mark. A piece is blank if it has only whitespace, invisible characters
+  and `'`.
+- Rows may repeat a decision, and are then all used or all named. Two `whole` rows agree whatever
+  their marks.
+- At a mark, the cut is at the first whitespace, so placeholders and bookmarks stay with the text that
+  they touch. With no whitespace, placeholders end the earlier piece.
+- A decided paragraph still counts towards the usual ratio of lengths, and its languages need lists.
 - An archive that isn't well-formed TMX, or nests more than 200 elements deep, stops the run before
   anything is written. So does naming an archive twice, by any path or link. A slip that can't change
   the text, as in the XML declaration, may be passed over. An entity that the archive declares for
