@@ -2,6 +2,7 @@
 import scan
 import unicode
 import ./inline { Formatted }
+import ./namespaces
 import ./xml { Attributes, Element, Node }
 
 // What the archive says about a paragraph or one of its languages, to be passed on to the pieces.
@@ -73,7 +74,9 @@ pub fn each_paragraph<E>(text: Str, rule: ClientRule, visit: fn(Paragraph) fails
     while reader.next_child(section) is some(start) {
       number += 1
       unit = reader.finish(start)
-      visit(read_paragraph(reader, unit, defaults, rule, number, lines.line_at(unit.offset)))
+      paragraph = read_paragraph(reader, unit, defaults, rule, number, lines.line_at(unit.offset))
+      check_prefixes(reader, unit, rule, paragraph.client)
+      visit(paragraph)
     }
   }
 
@@ -184,6 +187,27 @@ fn read_side(reader: xml.Reader, variant: Element, former_clients: Set<Text>) ->
     language: language_key(language),
     text: inline.read_segment(seg),
     metadata: Metadata { attributes, details },
+  }
+}
+
+// Refuses a prefix that would be passed on with no declaration, since the pairs couldn't be read.
+// The output has its own <seg>, and its own version of the properties that it rewrites.
+fn check_prefixes(reader: xml.Reader, unit: Element, rule: ClientRule, client: Text?) {
+  check_declared(reader, unit)
+  for child in elements_in(reader, unit) {
+    if rule.is_rewritten(child, client) { continue }
+    check_declared(reader, child)
+    for part in child.children {
+      :element(element) = part else continue
+      if not (child.name == "tuv" and element.name == "seg") { check_declared(reader, element) }
+      for inner in element.descendants() { check_declared(reader, inner) }
+    }
+  }
+}
+
+fn check_declared(reader: xml.Reader, element: Element) {
+  if namespaces.undeclared_prefix(element) is some(prefix) {
+    fail reader.error_at(element, "the prefix {prefix} isn't declared")
   }
 }
 

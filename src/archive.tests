@@ -72,6 +72,32 @@ test "what isn't TMX is refused" {
   expect paragraphs("<html/>") fails scan.ParseError { message: "expected <tmx>", .. }
 }
 
+test "a prefix that would be passed on has to be declared" {
+  unit = each(
+    "<tu m:a='1'>{sides}</tu>",
+    "<tu><m:own/>{sides}</tu>",
+    "<tu><note><seg m:a='1'/></note>{sides}</tu>",
+    "<tu><prop type='client' m:a='1'> </prop>{sides}</tu>",
+    "<tu><tuv lang='en' m:a='1'><seg/></tuv></tu>",
+    "<tu><tuv lang='en'><note m:a='1'/><seg/></tuv></tu>",
+    "<tu><tuv lang='en'><seg><hi m:a='1'>Yes</hi></seg></tuv></tu>",
+    "<tu><tuv lang='en'><seg><ph><sub><m:own/></sub></ph></seg></tuv></tu>",
+  )
+  expect problem(unit) == "the prefix m isn't declared"
+  expect problem("<tu xmlns:m='urn:m'>{sides}</tu>{unit}") == "the prefix m isn't declared"
+  expect problem("</body><body xmlns:m='urn:m'>{unit}") == "none"
+}
+
+test "a prefix that isn't passed on needs no declaration" {
+  expect problem(
+    each(
+      "</body><header m:a='1'><m:own/></header><body m:a='1'><tu>{sides}</tu>",
+      "<tu><tuv lang='en'><seg m:a='1'>Yes</seg></tuv></tu>",
+      "<tu><prop type='client' m:a='1'>Acme</prop><prop type='x-occurrence' m:a='1'/>{sides}</tu>",
+    )
+  ) == "none"
+}
+
 test "UTF-8 and UTF-16 are decoded, and nothing is guessed" {
   expect decode("\u{feff}é\r\n\r") == "é\n\n"
   expect decode([0xff, 0xfe, 0xe9, 0, 0x3d, 0xd8, 0, 0xde]) == "é😀"

@@ -373,6 +373,8 @@ test "bad input is refused before anything is written" with scenarios {
     expect run_command("{command} bad") == refusal(1, "bad:2:5: expected </tu>")
     write_file("bad", archive_of([unit("", "<hi>".repeat(300), "")]))
     expect run_command("{command} bad") == refusal(1, "bad: its elements are nested too deeply")
+    write_file("bad", archive_of([unit("", "Yes.", "Ja.")]).replace("<tu>", "<tu m:status='ok'>"))
+    expect run_command("{command} bad") == refusal(1, "bad:2:1: the prefix m isn't declared")
     write_file("bad", [0xe9])
     expect run_command("{command} bad")
       == refusal(1, "bad isn't UTF-8, or UTF-16 with a byte-order mark")

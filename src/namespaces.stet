@@ -35,6 +35,20 @@ pub fn declare_prefixes(edit element: Element, outer: Scope) -> Scope {
   scope
 }
 
+// A prefix in the element's own name or its attributes' names that it doesn't declare.
+pub fn undeclared_prefix(element: Element) -> Str? {
+  for name, _ in element.attributes {
+    if undeclared_in(name, element.attributes) is some(prefix) { return prefix }
+  }
+
+  undeclared_in(element.name, element.attributes)
+}
+
+fn undeclared_in(name: Str, declarations: Attributes) -> Str? {
+  (prefix, some(_)) = name.cut(':') else return none
+  if prefix is "xml" | "xmlns" or declarations.has("xmlns:{prefix}") { none } else { prefix }
+}
+
 // Keeps the first value of each attribute, whatever prefix it has. Each element has to declare its
 // own prefixes. One that's taken for another namespace gets a number.
 pub fn merged_attributes(elements: [read Attributes]) -> Attributes {
