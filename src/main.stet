@@ -15,6 +15,7 @@ data Options {
   abbreviations: cli.File,  // a folder with a list for each language, such as en.txt
   out: cli.File,            // where to write the sentence pairs
   report: cli.File,         // where to list the paragraphs that stayed whole, as CSV
+  report_all: Bool,         // list the other paragraphs too, with || at each cut
   client: Name?,            // the client for paragraphs that name none
   client_property: Name?,   // a type of <prop> that names the client, ahead of x-client and client
 }
@@ -27,6 +28,7 @@ Options is cli.Cli {
   abbreviations as "-a --abbreviations FOLDER",
   out as "-o --out FILE",
   report as "-r --report FILE",
+  report_all as "--report-all",
   client as "--client NAME",
   client_property as "--client-property TYPE"
 }
@@ -122,10 +124,15 @@ fn remodel_archives(options: Options) -> Outcome {
     abbreviations[language] = read_abbreviations(language, options)
   }
 
-  file_paragraphs(archives, rule, Aligner { survey, abbreviations })
+  file_paragraphs(archives, rule, Aligner { survey, abbreviations }, options.report_all)
 }
 
-fn file_paragraphs(archives: [Archive], rule: ClientRule, aligner: Aligner) -> Outcome {
+fn file_paragraphs(
+  archives: [Archive],
+  rule: ClientRule,
+  aligner: Aligner,
+  reports_all: Bool,
+) -> Outcome {
   // Each paragraph that's read is filed, once.
   claim before Outcome.add(so_far, _, paragraph, _) {
     last archive.read_paragraph returned found
@@ -135,7 +142,7 @@ fn file_paragraphs(archives: [Archive], rule: ClientRule, aligner: Aligner) -> O
 
   claim if succeeds { result.paragraphs == archive.read_paragraph.calls.size }
 
-  var outcome = Outcome.new()
+  var outcome = Outcome.new(reports_all)
   each_paragraph(archives, rule, (name, paragraph) => outcome.add(name, paragraph, aligner))
   outcome
 }

@@ -1,4 +1,5 @@
 // These tests run the real main on a simulated machine.
+import csv
 import server/scenarios {
   CommandResult, check_all_or_nothing, check_concurrent, read_file, run_command, write_file,
 }
@@ -352,6 +353,39 @@ test "a prefix that's declared on <body> is declared in the pairs" with scenario
     outcome = run_command(command)
     expect outcome.exit_code == 0 and outcome.stderr.contains("Entries written: 1")
     expect between(output(), "<tu ", " segtype") == [`xmlns:m="urn:m" m:status="ok"`]
+  })
+}
+
+const lid = ("Open the lid. Fill the tank.", "Öffnen Sie den Deckel. Füllen Sie den Tank.")
+
+const cable = (
+  "The cable is 6 ft long. Do not extend it.",
+  "Das Kabel ist 1,8 m lang. Verlängern Sie es nicht.",
+)
+
+const different_numbers = "a sentence and its translation have different numbers"
+
+fn write_archive(paragraphs: [(Str, Str)]) {
+  write_file("archive.tmx", archive_of(paragraphs.map(((en, de)) => unit("Acme", en, de))))
+}
+
+// The report's reason, source, target and decision for each paragraph.
+fn reported() -> List<Text> {
+  text = read_file("report.csv") else panic("there's no report")
+  csv.rows(text, ',')[1..].map(row => row[5..].join("/"))
+}
+
+test "--report-all lists the paragraphs that became pairs too, and changes nothing else"
+    with scenarios {
+  with_tool(() => {
+    write_archive([lid, cable])
+    (usual, pairs) = (run_command(command), output())
+    expect usual.exit_code == 0 and usual.stderr.contains("Left whole and reported: 1\n")
+    expect run_command("{command} --report-all") == usual and output() == pairs
+    expect reported() == [
+      "/Open the lid. ||Fill the tank./Öffnen Sie den Deckel. ||Füllen Sie den Tank./",
+      "{different_numbers}/{cable.0}/{cable.1}/",
+    ]
   })
 }
 

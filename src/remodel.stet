@@ -66,18 +66,31 @@ pub type Outcome {
   pub readonly report: Report,
   pub readonly paragraphs: Size,
   pub readonly sentence_pairs: Size,
+  pub readonly reports_all: Bool,
 }
-  // The report lists the paragraphs that stayed whole, each once, and no others.
-  claim @report.rows.map(row => (row.file, row.paragraph))
+  // The report gives a reason for the paragraphs that stayed whole, each once, and for no others.
+  claim @report.rows.filter(row => row.reason is not none).map(row => (row.file, row.paragraph))
     == @memory.filings
       .filter(filing => filing.key.pair.is_whole)
       .map(filing => (filing.occurrence.place.file, filing.occurrence.place.paragraph))
+  // It lists either every paragraph or just those.
+  claim if @reports_all {
+    @report.rows.size == @paragraphs
+  } else {
+    @report.rows.all(row => row.reason is not none)
+  }
   // The memory has a first piece for every paragraph.
   claim @paragraphs == @memory.filings.count(filing => filing.occurrence.place.piece == 1)
   claim @sentence_pairs == @memory.filings.count(filing => not filing.key.pair.is_whole)
 
-pub fn Outcome.new() -> Outcome {
-  Outcome { memory: Memory.new(), report: Report.new(), paragraphs: 0, sentence_pairs: 0 }
+pub fn Outcome.new(reports_all: Bool) -> Outcome {
+  Outcome {
+    memory: Memory.new(),
+    report: Report.new(),
+    paragraphs: 0,
+    sentence_pairs: 0,
+    reports_all,
+  }
 }
 
 pub fn Outcome.add(edit self, file: Str, paragraph: Paragraph, aligner: Aligner) {
@@ -85,17 +98,27 @@ pub fn Outcome.add(edit self, file: Str, paragraph: Paragraph, aligner: Aligner)
   spec earlier = (old self).memory.filings
   claim @paragraphs == old @paragraphs + 1 and @memory.filings.size > earlier.size
   claim identical(@memory.filings[..earlier.size], earlier)
+  claim @reports_all == old @reports_all
 
-  // A paragraph that aligns is filed as its pairs, and isn't reported.
+  // A paragraph that aligns is filed as its pairs, and is only reported if all are.
+  claim if aligner.split(paragraph) returns _ {
+    if @reports_all {
+      @report.rows.last() is some(row)
+        and @report.rows == old @report.rows + [row]
+        and row.locates(file, paragraph)
+    } else {
+      @report.rows == old @report.rows
+    }
+  }
+
   claim if aligner.split(paragraph) returns pairs {
-    @report.rows == old @report.rows
-      and are_filings_of(
-        @memory.filings[earlier.size..],
-        file,
-        paragraph,
-        [pairs.source, pairs.target],
-        is_whole: false,
-      )
+    are_filings_of(
+      @memory.filings[earlier.size..],
+      file,
+      paragraph,
+      [pairs.source, pairs.target],
+      is_whole: false,
+    )
   }
 
   // Any other is filed whole, and gets one row.
@@ -125,12 +148,13 @@ pub fn Outcome.add(edit self, file: Str, paragraph: Paragraph, aligner: Aligner)
     return add_pieces(edit @memory, file, paragraph, whole, is_whole: true)
   }
 
+  if @reports_all { @report.add_pairs(file, paragraph, found) }
   @sentence_pairs += found.source.size
   add_pieces(edit @memory, file, paragraph, [found.source, found.target], is_whole: false)
 }
 
 pub fn Outcome.summary(self) -> Text {
-  whole = @report.rows.size
+  whole = @report.rows.count(row => row.reason is not none)
   combined = @sentence_pairs + whole - @memory.entries.size
   """
     Paragraphs read: {@paragraphs}

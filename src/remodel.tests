@@ -2,8 +2,8 @@ import csv
 import ./memory { Place }
 import ./samples { archive_of, unit }
 
-fn remodeled(units: [Text]) -> Outcome {
-  var survey = Survey.new(), outcome = Outcome.new()
+fn remodeled(units: [Text], reports_all: Bool = false) -> Outcome {
+  var survey = Survey.new(), outcome = Outcome.new(reports_all)
   archive.each_paragraph(
     archive_of(units),
     archive.ClientRule {},
@@ -80,12 +80,19 @@ test "a paragraph that stays whole is kept as it was, and reported each time" {
     "whole x1: =Alone.",
   ]
   expect csv.rows(outcome.report.text(), ',').map(row => row.join("|")) == [
-    "file|line|paragraph|id|client|reason|source|target",
-    "a.tmx|2|1||Acme|a sentence and its translation have different numbers| Pay 30. |Zahle 60.",
-    "a.tmx|3|2||Acme|a sentence and its translation have different numbers| Pay 30. |Zahle 60.",
-    "a.tmx|4|3|||a formatting tag has no partner|One. Two.|Eins. Zwei.",
-    "a.tmx|5|4|p4||it isn't in exactly two languages|'=Alone.|",
+    "file|line|paragraph|id|client|reason|source|target|decision",
+    "a.tmx|2|1||Acme|a sentence and its translation have different numbers| Pay 30. |Zahle 60.|",
+    "a.tmx|3|2||Acme|a sentence and its translation have different numbers| Pay 30. |Zahle 60.|",
+    "a.tmx|4|3|||a formatting tag has no partner|One. Two.|Eins. Zwei.|",
+    "a.tmx|5|4|p4||it isn't in exactly two languages|'=Alone.||",
   ]
+}
+
+test "a mark in the report stands after the whitespace at a cut, and tags aren't shown" {
+  source = " <hi>Stop.\n Go.</hi><ph/>Run. "
+  outcome = remodeled([unit("", source, "Halt. Los. Lauf."), unit("", "Yes.", "Ja.")], true)
+  expect outcome.report.rows.map(row => row.texts.join("="))
+    == [" Stop.\n ||Go.||Run. =Halt. ||Los. ||Lauf.", "Yes.=Ja."]
 }
 
 test "a footnote whose tags cover only whitespace isn't lost" {

@@ -1,7 +1,11 @@
-// The list of paragraphs that stayed whole, as CSV for a spreadsheet.
+// The list of paragraphs that stayed whole, or of all of them, as CSV for a spreadsheet.
 import csv
 import ./archive { Paragraph }
-import ./segment { plain_text, text_in }
+import ./segment { Piece, plain_text, text_in }
+import ./split { Split }
+
+// Stands before each piece's text but the first.
+const mark = "||"
 
 pub data Row {
   file: Text,
@@ -9,7 +13,7 @@ pub data Row {
   paragraph: Int,
   id: Text?,
   client: Text?,
-  reason: Text,
+  reason: Text?,      // why it stayed whole, if it did
   texts: List<Text>,  // for each language
 }
 
@@ -17,35 +21,70 @@ pub type Report { pub readonly rows: List<Row> }
 
 pub fn Report.new() -> Report { Report { rows: [] } }
 
-// Whether the row says where the paragraph is, whose it is and what it says.
-pub spec fn Row.is_about(self, file: Str, paragraph: Paragraph) -> Bool {
+// Whether the row says where the paragraph is, and whose it is.
+pub spec fn Row.locates(self, file: Str, paragraph: Paragraph) -> Bool {
   (@file, @line, @paragraph) == (file, paragraph.line, paragraph.number)
     and (@id, @client) == (paragraph.id, paragraph.client)
+}
+
+// Whether the row says where the paragraph is, whose it is and what it says.
+pub spec fn Row.is_about(self, file: Str, paragraph: Paragraph) -> Bool {
+  @locates(file, paragraph)
     and @texts.size == paragraph.sides.size
     and every at, side in paragraph.sides { @texts[at].bytes == text_in(side.text.segment.tokens) }
 }
 
-pub fn Report.add(edit self, file: Str, paragraph: Paragraph, reason: Str) {
-  claim @rows.last() is some(row)
-    and @rows == old @rows + [row]
-    and row.is_about(file, paragraph)
-    and row.reason == reason
-
-  @rows.push(Row {
+fn Row.of(file: Str, paragraph: Paragraph, take reason: Text?, take texts: List<Text>) -> Row {
+  Row {
     file,
     line: paragraph.line,
     paragraph: paragraph.number,
     id: paragraph.id,
     client: paragraph.client,
     reason,
-    texts: paragraph.sides.map(side => plain_text(side.text.segment.tokens)),
-  })
+    texts,
+  }
+}
+
+// Lists a paragraph that stayed whole.
+pub fn Report.add(edit self, file: Str, paragraph: Paragraph, reason: Str) {
+  claim @rows.last() is some(row)
+    and @rows == old @rows + [row]
+    and row.is_about(file, paragraph)
+    and row.reason == reason
+
+  texts = paragraph.sides.map(side => plain_text(side.text.segment.tokens))
+  @rows.push(Row.of(file, paragraph, reason, texts))
+}
+
+// Lists a paragraph that became pairs.
+pub fn Report.add_pairs(edit self, file: Str, paragraph: Paragraph, pairs: Split) {
+  claim @rows.last() is some(row)
+    and @rows == old @rows + [row]
+    and row.locates(file, paragraph)
+    and row.reason is none
+
+  @rows.push(Row.of(file, paragraph, none, [with_marks(pairs.source), with_marks(pairs.target)]))
+}
+
+fn with_marks(pieces: [Piece]) -> Text {
+  var text = ""
+  for at, piece in pieces {
+    text.add(plain_text(piece.before))
+    if at > 0 { text.add(mark) }
+    text.add(plain_text(piece.body.tokens))
+    text.add(plain_text(piece.after))
+  }
+
+  text
 }
 
 // The byte-order mark tells Excel that it's UTF-8.
 pub fn Report.text(self) -> Text {
   var writer = csv.Writer.for_people(',')
-  writer.write_row(["file", "line", "paragraph", "id", "client", "reason", "source", "target"])
+  writer.write_row([
+    "file", "line", "paragraph", "id", "client", "reason", "source", "target", "decision",
+  ])
   for row in @rows {
     writer.write_row([
       row.file,
@@ -53,9 +92,10 @@ pub fn Report.text(self) -> Text {
       "{row.paragraph}",
       row.id else "",
       row.client else "",
-      row.reason,
+      row.reason else "",
       row.texts[0],
       row.texts[1..].join("\n"),
+      "",
     ])
   }
 
