@@ -1,11 +1,9 @@
 // The list of paragraphs that stayed whole, or of all of them, as CSV for a spreadsheet.
 import csv
 import ./archive { Paragraph }
+import ./cells
 import ./segment { Piece, plain_text, text_in }
 import ./split { Split }
-
-// Stands before each piece's text but the first.
-const mark = "||"
 
 pub data Row {
   file: Text,
@@ -71,7 +69,7 @@ fn with_marks(pieces: [Piece]) -> Text {
   var text = ""
   for at, piece in pieces {
     text.add(plain_text(piece.before))
-    if at > 0 { text.add(mark) }
+    if at > 0 { text.add(cells.mark) }
     text.add(plain_text(piece.body.tokens))
     text.add(plain_text(piece.after))
   }

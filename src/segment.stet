@@ -1,6 +1,8 @@
 // Text with inline formatting, and how to cut it so that each piece stands by itself.
 part proofs/segment
 
+import unicode
+
 // A tag is a number here. What it looks like in a file is kept by whoever read the file.
 pub type Token =
   | char(Char)
@@ -11,6 +13,8 @@ pub type Token =
 pub fn Token.is_tag(self) -> Bool { self is :open(_) | :close(_) }
 
 pub fn Token.is_space(self) -> Bool { self is :char(c) and c.is_space() }
+
+pub fn is_invisible(c: Char) -> Bool { c.is_space() or unicode.is_default_ignorable(c) }
 
 // One language's side of a paragraph or of a sentence pair.
 pub type Segment { pub readonly tokens: List<Token> }

@@ -1,5 +1,4 @@
 // Turns a paragraph and its translation into sentence pairs.
-import unicode
 import ./abbreviations { Abbreviations }
 import ./align { LengthRatio }
 import ./evidence { Sentence }
@@ -63,7 +62,7 @@ fn Sentences.cuts_between(self, group_sizes: [Size]) -> List<Size> {
 fn is_blank(text: Formatted) -> Bool {
   text.segment.tokens.all(token => {
     :char(c) = token else return true
-    c.is_space() or unicode.is_default_ignorable(c)
+    segment.is_invisible(c)
   })
 }
 
