@@ -59,18 +59,14 @@ fn mark_after(piece: Str) -> Mark {
   Mark { characters, apostrophes }
 }
 
-// Whether there's a cut for each mark, with just as many characters before it.
-pub spec fn are_at(cuts: [Size], marks: [Mark], tokens: [Token]) -> Bool {
-  cuts.size == marks.size and every n, cut in cuts {
-    0 <= part_start(tokens, cuts, n) <= cut <= tokens.size
-      and tokens[part_start(tokens, cuts, n)..cut].count(token => is_counted(token))
-        == marks[n].characters
-  }
-}
+pub spec fn characters_in(tokens: [Token]) -> Int { tokens.count(token => is_counted(token)) }
 
 // Returns each mark's position among the tokens. They have to have the wording of the marks' cell.
 pub fn cuts_at(marks: [Mark], tokens: [Token]) -> List<Size> {
-  claim are_at(result, marks, tokens)
+  claim result.size == marks.size and every n, cut in result {
+    part_start(tokens, result, n) <= cut <= tokens.size
+      and characters_in(tokens[part_start(tokens, result, n)..cut]) == marks[n].characters
+  }
 
   var cuts = List<Size>(), start: Size = 0
   for next in marks {
@@ -83,7 +79,7 @@ pub fn cuts_at(marks: [Mark], tokens: [Token]) -> List<Size> {
 
 fn cut_at(first: Mark, tokens: [Token]) -> Size {
   claim result <= tokens.size
-  claim tokens[..result].count(token => is_counted(token)) == first.characters
+  claim characters_in(tokens[..result]) == first.characters
 
   var at: Size = 0, characters: Size = 0
   while characters < first.characters {

@@ -1,7 +1,10 @@
 // Reads the user's edited copy of the report, in which a row may decide how a paragraph is cut.
 import csv
 import unicode
+import ./archive { Paragraph, Side }
 import ./cells { Mark }
+import ./segment { plain_text }
+import ./split
 
 // Each source mark has a partner in the target.
 pub data Cuts { source: List<Mark>, target: List<Mark> } where source.size == target.size
@@ -24,7 +27,47 @@ type Columns { source: Size, target: Size, decision: Size, count: Size }
 
 const column_names: List<Text> = ["source", "target", "decision"]
 
+fn Wording.of(source: Side, target: Side) -> Wording {
+  Wording {
+    source: cells.wording_of(plain_text(source.text.segment.tokens)),
+    target: cells.wording_of(plain_text(target.text.segment.tokens)),
+  }
+}
+
 pub fn Decisions.new() -> Decisions { Decisions { by_wording: Map() } }
+
+// Returns the paragraph's wording if a row decides it. None can if it can't be aligned at all.
+pub fn Decisions.wording_for(self, paragraph: Paragraph) -> Wording? {
+  claim result
+    == if paragraph.sides is [source, target]
+        and split.obstacle_in(source.text, target.text) is none
+        and @by_wording.has(Wording.of(source, target)) {
+          some(Wording.of(source, target))
+        } else {
+          none
+        }
+
+  if @by_wording.is_empty() { return none }
+  [source, target] = paragraph.sides else return none
+  if split.obstacle_in(source.text, target.text) is not none { return none }
+  wording = Wording.of(source, target)
+  if @by_wording.has(wording) { wording } else { none }
+}
+
+// The numbers of the rows that have none of these wordings, in order.
+pub fn Decisions.rows_without(self, used: Set<Wording>) -> List<Size> {
+  claim every row: Size {
+    result.has(row)
+      == any wording, decided in @by_wording { decided.rows.has(row) and not used.has(wording) }
+  }
+
+  var rows = List<Size>()
+  for wording, decided in @by_wording {
+    if not used.has(wording) { rows.extend(decided.rows) }
+  }
+
+  rows.sorted()
+}
 
 pub fn read(text: Str) -> Decisions {
   var reader = csv.reader(text, separator_of(text)), decisions = Decisions.new()

@@ -6,6 +6,7 @@ import system
 import unicode
 import ./abbreviations { Abbreviations }
 import ./archive { ClientRule, Paragraph }
+import ./decisions { Decisions }
 import ./export
 import ./remodel { Aligner, Outcome, Survey }
 
@@ -16,6 +17,7 @@ data Options {
   out: cli.File,            // where to write the sentence pairs
   report: cli.File,         // where to list the paragraphs that stayed whole, as CSV
   report_all: Bool,         // list the other paragraphs too, with || at each cut
+  cuts: cli.File?,          // an edited copy of the report, with your own decisions
   client: Name?,            // the client for paragraphs that name none
   client_property: Name?,   // a type of <prop> that names the client, ahead of x-client and client
 }
@@ -29,6 +31,7 @@ Options is cli.Cli {
   out as "-o --out FILE",
   report as "-r --report FILE",
   report_all as "--report-all",
+  cuts as "--cuts FILE",
   client as "--client NAME",
   client_property as "--client-property TYPE"
 }
@@ -98,6 +101,13 @@ fn read_abbreviations(language: Str, options: Options) -> Abbreviations {
   abbreviations
 }
 
+fn read_cuts(options: Options) -> Decisions {
+  file = options.cuts else return Decisions.new()
+  decisions.read(read_input(file.path(), file.text(), options)) catch decisions.BadRow(bad) {
+    fail Failure.damaged("{file.text()}: row {bad.row}: {bad.problem}")
+  }
+}
+
 fn each_paragraph(archives: [Archive], rule: ClientRule, visit: fn(Str, Paragraph)) {
   for file in archives {
     archive.each_paragraph(file.text, rule, paragraph => visit(file.name, paragraph)) catch e {
@@ -109,7 +119,7 @@ fn each_paragraph(archives: [Archive], rule: ClientRule, visit: fn(Str, Paragrap
   }
 }
 
-fn remodel_archives(options: Options) -> Outcome {
+fn remodel_archives(options: Options, cuts: Decisions) -> Outcome {
   if io.is_within(options.out.path(), options.report.path()) {
     fail Failure.unusable(shared_output)
   }
@@ -124,7 +134,12 @@ fn remodel_archives(options: Options) -> Outcome {
     abbreviations[language] = read_abbreviations(language, options)
   }
 
-  file_paragraphs(archives, rule, Aligner { survey, abbreviations }, options.report_all)
+  file_paragraphs(
+    archives,
+    rule,
+    Aligner { survey, abbreviations, decisions: cuts },
+    options.report_all,
+  )
 }
 
 fn file_paragraphs(
@@ -187,9 +202,24 @@ fn run(options: Options) {
 
   claim if succeeds { save returned _ }
 
-  outcome = remodel_archives(options) catch io.Error(e) { fail Failure.unusable("{e.unquoted()}") }
+  cuts = read_cuts(options) catch io.Error(e) { fail Failure.unusable("{e.unquoted()}") }
+  outcome = remodel_archives(options, cuts) catch io.Error(e) {
+    fail Failure.unusable("{e.unquoted()}")
+  }
+
   save(options, outcome) catch io.Error(e) { fail Failure.write_failed("{e.unquoted()}") }
+  print_summary(options, cuts, outcome)
+}
+
+fn print_summary(options: Options, cuts: Decisions, outcome: Outcome) {
+  file = options.cuts else return io.print_error(outcome.summary())
+  unused = cuts.rows_without(outcome.decided_wordings)
+  for row in unused {
+    io.print_error("resegment: {file.text()}: row {row} decided no paragraph")
+  }
+
   io.print_error(outcome.summary())
+  io.print_error("Paragraphs decided by hand: {outcome.decided}\nDecisions not used: {unused.size}")
 }
 
 // Prints the message on standard error, with any control characters escaped, and returns the code.

@@ -3,6 +3,7 @@
 import ./abbreviations { Abbreviations }
 import ./align { LengthRatio }
 import ./archive { Paragraph }
+import ./decisions { Decisions, Wording }
 import ./evidence { length_of }
 import ./filing { add_pieces, are_filings_of }
 import ./memory { Memory }
@@ -27,7 +28,13 @@ pub fn Survey.languages(self) -> Set<Text> {
 }
 
 // `abbreviations` has an entry for each of the survey's languages.
-pub data Aligner { survey: Survey, abbreviations: Map<Text, Abbreviations> }
+pub data Aligner {
+  survey: Survey,
+  abbreviations: Map<Text, Abbreviations>,
+  decisions: read Decisions,
+}
+
+type KeptByHand {}
 
 fn Aligner.split(self, paragraph: Paragraph) -> Split {
   claim if succeeds {
@@ -61,12 +68,45 @@ fn Aligner.split(self, paragraph: Paragraph) -> Split {
   )
 }
 
+// Carries out the user's decision, if there is one.
+fn Aligner.pairs_of(self, paragraph: Paragraph) -> Split {
+  claim if succeeds {
+    paragraph.sides.size == 2
+      and result.source.size == result.target.size > 0
+      and split.restores(result.source, paragraph.sides[0].text)
+      and split.restores(result.target, paragraph.sides[1].text)
+  }
+
+  claim if @decisions.wording_for(paragraph) is some(wording) {
+    match @decisions.by_wording[wording].decision {
+      :whole => fails KeptByHand
+      :cut(cuts) => succeeds
+        and split.follows_marks(result.source, cuts.source)
+        and split.follows_marks(result.target, cuts.target)
+    }
+  }
+
+  // Any other paragraph is cut as it would be with no decisions.
+  claim if @decisions.wording_for(paragraph) is none {
+    if @split(paragraph) returns found { succeeds and identical(result, found) } else { fails }
+  }
+
+  wording = @decisions.wording_for(paragraph) else return @split(paragraph)
+  :cut(cuts) = @decisions.by_wording[wording].decision else fail KeptByHand {}
+  Split {
+    source: split.at_marks(paragraph.sides[0].text, cuts.source),
+    target: split.at_marks(paragraph.sides[1].text, cuts.target),
+  }
+}
+
 pub type Outcome {
   pub readonly memory: Memory,
   pub readonly report: Report,
   pub readonly paragraphs: Size,
   pub readonly sentence_pairs: Size,
   pub readonly reports_all: Bool,
+  pub readonly decided: Size,  // how many paragraphs were decided by hand
+  pub readonly decided_wordings: Set<Wording>,
 }
   // The report gives a reason for the paragraphs that stayed whole, each once, and for no others.
   claim @report.rows.filter(row => row.reason is not none).map(row => (row.file, row.paragraph))
@@ -90,6 +130,8 @@ pub fn Outcome.new(reports_all: Bool) -> Outcome {
     paragraphs: 0,
     sentence_pairs: 0,
     reports_all,
+    decided: 0,
+    decided_wordings: Set(),
   }
 }
 
@@ -101,7 +143,7 @@ pub fn Outcome.add(edit self, file: Str, paragraph: Paragraph, aligner: Aligner)
   claim @reports_all == old @reports_all
 
   // A paragraph that aligns is filed as its pairs, and is only reported if all are.
-  claim if aligner.split(paragraph) returns _ {
+  claim if aligner.pairs_of(paragraph) returns _ {
     if @reports_all {
       @report.rows.last() is some(row)
         and @report.rows == old @report.rows + [row]
@@ -111,7 +153,7 @@ pub fn Outcome.add(edit self, file: Str, paragraph: Paragraph, aligner: Aligner)
     }
   }
 
-  claim if aligner.split(paragraph) returns pairs {
+  claim if aligner.pairs_of(paragraph) returns pairs {
     are_filings_of(
       @memory.filings[earlier.size..],
       file,
@@ -122,7 +164,7 @@ pub fn Outcome.add(edit self, file: Str, paragraph: Paragraph, aligner: Aligner)
   }
 
   // Any other is filed whole, and gets one row.
-  claim if aligner.split(paragraph) fails _ {
+  claim if aligner.pairs_of(paragraph) fails _ {
     @report.rows.last() is some(row)
       and @report.rows == old @report.rows + [row]
       and row.is_about(file, paragraph)
@@ -135,11 +177,24 @@ pub fn Outcome.add(edit self, file: Str, paragraph: Paragraph, aligner: Aligner)
       )
   }
 
+  // A decision counts as used just when it's carried out.
+  spec deciding = aligner.decisions.wording_for(paragraph)
+  claim @decided == old @decided + if deciding is none { 0 } else { 1 }
+  claim every wording: Wording {
+    @decided_wordings.has(wording) == ((old @decided_wordings).has(wording) or deciding == wording)
+  }
+
   @paragraphs += 1
-  found = aligner.split(paragraph) catch e {
+  if aligner.decisions.wording_for(paragraph) is some(wording) {
+    @decided += 1
+    @decided_wordings.add(wording)
+  }
+
+  found = aligner.pairs_of(paragraph) catch e {
     reason = match e {
       Obstacle(obstacle) => obstacle.message
       align.Doubt(doubt) => doubt.message
+      KeptByHand(_) => "kept whole by hand"
     }
 
     @report.add(file, paragraph, reason)

@@ -10,7 +10,8 @@ fn remodeled(units: [Text], reports_all: Bool = false) -> Outcome {
     paragraph => survey.add(paragraph),
   )
   abbreviations = Map.of(survey.languages().keys(), language => (language, Abbreviations.new()))
-  aligner = Aligner { survey, abbreviations }
+  decisions = Decisions.new()
+  aligner = Aligner { survey, abbreviations, decisions }
   archive.each_paragraph(archive_of(units), archive.ClientRule {}, paragraph => {
     outcome.add("a.tmx", paragraph, aligner)
   })

@@ -1,6 +1,7 @@
 // Turns a paragraph and its translation into sentence pairs.
 import ./abbreviations { Abbreviations }
 import ./align { LengthRatio }
+import ./cells { Mark }
 import ./evidence { Sentence }
 import ./inline { Formatted }
 import ./segment { Piece, joined, joined_formatting, part_start }
@@ -66,6 +67,11 @@ fn is_blank(text: Formatted) -> Bool {
   })
 }
 
+pub fn obstacle_in(source: Formatted, target: Formatted) -> Obstacle? {
+  if is_blank(source) or is_blank(target) { return :blank }
+  if source.has_unpaired_tag() or target.has_unpaired_tag() { :unpaired_tag } else { none }
+}
+
 // Whether the pieces, in order, have all of the text's wording and formatting and nothing more.
 pub spec fn restores(pieces: [Piece], text: Formatted) -> Bool {
   joined(pieces) == segment.wording(text.segment.tokens)
@@ -123,8 +129,7 @@ pub fn split(
       or target.has_unpaired_tag()
       or align.align(originals.all, translations.all, ratio) fails _)
 
-  if is_blank(source) or is_blank(target) { fail Obstacle.blank }
-  if source.has_unpaired_tag() or target.has_unpaired_tag() { fail Obstacle.unpaired_tag }
+  if obstacle_in(source, target) is some(obstacle) { fail obstacle }
 
   ours = find_sentences(source, source_abbreviations)
   theirs = find_sentences(target, target_abbreviations)
@@ -133,4 +138,17 @@ pub fn split(
     source: ours.group(source, shapes.map(shape => shape.source)),
     target: theirs.group(target, shapes.map(shape => shape.target)),
   }
+}
+
+// Whether there's a piece for each stretch between the marks, with just as many characters.
+pub spec fn follows_marks(pieces: [Piece], marks: [Mark]) -> Bool {
+  pieces.size == marks.size + 1
+    and every n, mark in marks { cells.characters_in(pieces[n].wording()) == mark.characters }
+}
+
+// The text has to have the wording of the marks' cell.
+pub fn at_marks(text: Formatted, marks: [Mark]) -> List<Piece> {
+  claim follows_marks(result, marks) and restores(result, text)
+
+  text.cut(cells.cuts_at(marks, text.segment.tokens))
 }
