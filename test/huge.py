@@ -4,11 +4,11 @@ import os
 import subprocess
 
 
-def check(source, target, summary):
+def check(source, target, summary, options=""):
     with open("archive.tmx", "w", encoding="utf-8") as file:
         file.write(f'<tmx><body><tu><tuv lang="en"><seg>{source}</seg></tuv>')
         file.write(f'<tuv lang="de"><seg>{target}</seg></tuv></tu></body></tmx>')
-    arguments = "archive.tmx -a . -o out.tmx -r report.csv".split()
+    arguments = f"archive.tmx -a . -o out.tmx -r report.csv {options}".split()
     run = subprocess.run(
         [os.environ["PROGRAM"], *arguments], capture_output=True, text=True, check=True, timeout=60
     )
@@ -21,6 +21,10 @@ for name in ["en.txt", "de.txt"]:
 book = "".join(f"Sentence number {number} is here. " for number in range(50_000))
 check(book, book, "Sentence pairs from the rest: 50000")
 check(book, book.replace(".", ","), "Left whole and reported: 1")
+with open("cuts.csv", "w") as cuts:
+    marked = book.replace(" n", " ||n")
+    cuts.write(f"source,target,decision\n{marked},{marked},cut\n")
+check(book, book, "Sentence pairs from the rest: 50001", "--cuts cuts.csv --report-all")
 dots = "One. " + "." * 500_000 + "Two"
 check(dots, dots, "Sentence pairs from the rest: 2")
 steps = "".join(f"{number % 999}. Go\n" for number in range(200_000))

@@ -349,10 +349,15 @@ def check_run(client_property=None, client=None):
     assert max(map(len, pieces.values())) >= 1_999
 
 
-csv.field_size_limit(sys.maxsize)
-os.makedirs("lists", exist_ok=True)
-for name in ["en", "de", "fr"]:
-    pathlib.Path(f"lists/{name}.txt").write_text("Dr.\n")
-check_run()
-check_run(client="Acme")
-check_run(client_property="x-owner", client=" Bolt & Sons\u00a0")
+def prepare():
+    csv.field_size_limit(sys.maxsize)
+    os.makedirs("lists", exist_ok=True)
+    for name in ["en", "de", "fr"]:
+        pathlib.Path(f"lists/{name}.txt").write_text("Dr.\n")
+
+
+if __name__ == "__main__":
+    prepare()
+    check_run()
+    check_run(client="Acme")
+    check_run(client_property="x-owner", client=" Bolt & Sons\u00a0")

@@ -1,0 +1,129 @@
+#!/usr/bin/env python3
+"""Edits $PROGRAM's report of generated archives as a user might, and checks what --cuts makes of it.
+
+An argument sets the number of paragraphs.
+"""
+import csv
+import os
+import pathlib
+import random
+import re
+import subprocess
+import xml.etree.ElementTree as ElementTree
+
+import drawing
+import rejoin
+
+rng = random.Random(1)
+
+
+def run(*options):
+    """Returns what's printed, the report's rows, and each paragraph's pieces in order."""
+    command = [os.environ["PROGRAM"], *(archive.name for archive in archives), *options]
+    command += "-a lists -o out.tmx -r report.csv --report-all".split()
+    printed = subprocess.run(command, check=True, capture_output=True, text=True).stderr
+    with open("report.csv", encoding="utf-8-sig", newline="") as file:
+        rows = {(row["file"], int(row["paragraph"])): row for row in csv.DictReader(file)}
+    assert list(rows) == list(originals)
+    pieces = rejoin.read_pieces(originals)
+    for own in pieces.values():
+        own.sort(key=lambda piece: piece[0]["piece"])
+    return printed, rows, pieces
+
+
+def run_with_cuts(rows, separator):
+    columns = rng.sample(list(rows[0]), len(rows[0]))
+    with open("cuts.csv", "w", encoding="utf-8-sig", newline="") as file:
+        writer = csv.DictWriter(file, columns, delimiter=separator)
+        writer.writeheader()
+        writer.writerows(rows)
+    return run("--cuts", "cuts.csv")
+
+
+def written(own):
+    return [
+        (place, tu.get("segtype"), [ElementTree.tostring(seg) for seg in tu.iter("seg")])
+        for place, tu in own
+    ]
+
+
+def wordings(own):
+    """Each piece's text in each language, without whitespace."""
+    return [tuple("".join(rejoin.text_of(seg).split()) for seg in tu.iter("seg")) for _, tu in own]
+
+
+def wording_at(where):
+    return tuple(map("".join, zip(*wordings(usual[where]))))
+
+
+def draw_pieces(wording):
+    """Cuts both languages anywhere, so long as no piece is just a '."""
+    count = rng.randrange(min(5, *map(len, wording)))
+    cuts = [[0, *sorted(rng.sample(range(1, len(text)), count)), None] for text in wording]
+    sides = [[text[a:b] for a, b in zip(own, own[1:])] for text, own in zip(wording, cuts)]
+    pairs = list(zip(*sides))
+    return pairs if all(text.strip("'") for pair in pairs for text in pair) else draw_pieces(wording)
+
+
+def typed(pieces):
+    """Joins the pieces with marks, and whitespace that the archive doesn't have."""
+    cell = rng.choice(["||", " ||", " || ", "\n||"]).join(pieces)
+    return re.sub("e", lambda _: rng.choice(["e", "e", "e ", "e\u00a0"]), cell)
+
+
+def check_accepting():
+    """Deciding on the report's own marks changes nothing."""
+    rows = [row | {"decision": "" if row["reason"] else "cut"} for row in report.values()]
+    printed, again, pieces = run_with_cuts(rows, ",")
+    assert printed.endswith("Decisions not used: 0\n") and again == report
+    assert all(written(pieces[where]) == written(usual[where]) for where in originals)
+
+
+def check_deciding():
+    alignable = {where for where, original in originals.items() if not original.drawn.obstacle}
+    decisions, rows = {}, []
+    for where, row in report.items():
+        wording = wording_at(where)
+        if rng.random() < 0.5 or len(wording) != 2:
+            rows.append((None, row))
+            continue
+        if wording not in decisions:
+            is_cut = where in alignable and rng.random() < 0.8
+            decisions[wording] = draw_pieces(wording) if is_cut else None
+        if pairs := decisions[wording]:
+            source, target = map(typed, zip(*pairs))
+            rows.append((wording, row | {"source": source, "target": target, "decision": "Cut"}))
+        else:
+            rows.append((wording, row | {"decision": "whole"}))
+
+    rng.shuffle(rows)
+    printed, again, pieces = run_with_cuts([row for _, row in rows], ";")
+    decided = {where for where in alignable if wording_at(where) in decisions}
+    for where, original in originals.items():
+        own = pieces[where]
+        rejoin.check_places(original, own)
+        rejoin.check_rejoins(original, own)
+        if where not in decided:
+            assert written(own) == written(usual[where]) and again[where] == report[where], where
+        elif pairs := decisions[wording_at(where)]:
+            assert wordings(own) == pairs and not again[where]["reason"], where
+            assert all(tu.get("segtype") == "sentence" for _, tu in own)
+        else:
+            assert [tu.get("segtype") for _, tu in own] == ["paragraph"], where
+            assert again[where]["reason"] == "kept whole by hand"
+
+    used = set(map(wording_at, decided)) | {None}
+    unused = [str(number) for number, (wording, _) in enumerate(rows, 2) if wording not in used]
+    assert unused and re.findall(r"row (\d+)", printed) == unused
+    assert printed.endswith(f"by hand: {len(decided)}\nDecisions not used: {len(unused)}\n")
+
+
+rejoin.prepare()
+drawing.WORDS += ["-", "'+'", "=A1", "'no'", "a;@b", "'90s"]  # The report puts a ' before some.
+archives = drawing.archives(rejoin.COUNT)
+for archive in archives:
+    pathlib.Path(archive.name).write_bytes(archive.bytes())
+originals = rejoin.read_originals(archives, [], None)
+_, report, usual = run()
+check_accepting()
+check_deciding()
