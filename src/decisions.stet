@@ -115,6 +115,25 @@ fn column(name: Str, header: [Text], row: Size) -> Size {
 }
 
 fn Decisions.add_row(edit self, row: Size, values: [Text], columns: Columns) {
+  // A row with a decision is refused, or else it's kept under its wording, with that very decision.
+  claim if succeeds
+      and values.get(columns.decision) is some(word)
+      and not unicode.trim(word).is_empty() {
+    source = cells.read(values[columns.source])
+    target = cells.read(values[columns.target])
+    @by_wording.get(Wording { source: source.wording, target: target.wording }) is some(kept)
+      and kept.rows.has(row)
+      and decision_in(row, unicode.trim(word), source, target) returns made
+      and kept.decision == made
+  }
+
+  // No later row changes a decision, or takes the place of its rows.
+  claim every wording, earlier in old @by_wording {
+    @by_wording.get(wording) is some(now)
+      and now.decision == earlier.decision
+      and earlier.rows.all(number => now.rows.has(number))
+  }
+
   if values.all(value => unicode.trim(value).is_empty()) { return }
 
   // Otherwise a decision could slide into a column that's ignored.
@@ -143,6 +162,13 @@ fn Decisions.add_row(edit self, row: Size, values: [Text], columns: Columns) {
 }
 
 fn decision_in(row: Size, word: Str, source: cells.Cell, target: cells.Cell) -> Decision {
+  claim if succeeds {
+    match result {
+      :whole => says(word, "whole")
+      :cut(cuts) => says(word, "cut") and (cuts.source, cuts.target) == (source.marks, target.marks)
+    }
+  }
+
   if says(word, "whole") { return :whole }
   if not says(word, "cut") {
     fail BadRow { row, problem: "the decision has to be cut, whole or empty, and not \"{word}\"" }
