@@ -101,9 +101,9 @@
 - In the cuts, a column's name is matched in any case and trimmed, and each of the three may stand only
   once. Rows are numbered as in a spreadsheet, so a blank line counts and a line break in a cell
   doesn't. The file is in UTF-8, or UTF-16 with a byte-order mark.
-- Capitals, accents and invisible characters count in a row's wording, and its languages don't. In
-  `|||`, the first two are the mark. A piece is blank if it has only whitespace, invisible characters
-  and `'`.
+- Capitals, accents and invisible characters count in a row's wording. Which two languages a paragraph
+  is in doesn't matter. In `|||`, the first two are the mark. A piece is blank if it has only
+  whitespace, invisible characters and `'`.
 - Rows may repeat a decision, and are then all used or all named. Two `whole` rows agree whatever
   their marks.
 - At a mark, the cut is at the first whitespace, so placeholders and bookmarks stay with the text that

@@ -3,7 +3,8 @@
 Remodels a translation memory of whole paragraphs as one of sentence pairs. It reads and writes TMX.
 It finds sentence ends with your abbreviation lists, and aligns the two languages by length, numbers,
 names and tags, letting one sentence match two. Formatting is carried across the cuts. Paragraphs
-that don't align convincingly stay whole, and are listed in a report.
+that don't align convincingly stay whole, and are listed in a report. You can then cut them
+yourself, in a spreadsheet.
 
 ## Running it
 
@@ -14,7 +15,7 @@ that don't align convincingly stay whole, and are listed in a report.
 Name as many archives as you like, in UTF-8 or UTF-16. The exit code is 0 if it worked, even with
 paragraphs in the report, 1 for a damaged input, 2 for a wrong option or a file that can't be read,
 and 3 if an output couldn't be written. An archive of 200,000 paragraphs (145 MB) takes about 25
-seconds and 900 MB of memory.
+seconds and 900 MB of memory, or 1 GB with a decision for each of them.
 
 **Abbreviations.** The folder needs a list for each language, such as `de.txt`, which may be empty.
 `de-CH.txt` adds to it for that region. Write one abbreviation on each line, with all its periods.
@@ -60,7 +61,32 @@ property for each place where it stood:
 pieces by number, each between its `space_before` and `space_after`, which have an item for each
 language. A paragraph that stayed whole is in the same file, with `segtype="paragraph"`.
 
-**The report** is CSV, with each whole paragraph's file, line, client, text and the reason.
+**The report** is CSV, with each whole paragraph's file, line, client, text and the reason, and an
+empty `decision`. With `--report-all` it lists every paragraph. One that became pairs has no reason,
+and the mark `||` before each later piece.
+
+**Cutting by hand.** Edit a copy of the report, save it as CSV in UTF-8, and run the command again
+with `--cuts FILE`. It may have commas or semicolons, and needs only these columns, in any order:
+
+    source,target,decision
+    Nuts etc. ||Order early.,Muttern usw. ||Früh bestellen.,cut
+    GTC,Allgemeine Geschäftsbedingungen,cut
+    Dogs stay free. So do cats.,Katzen sind frei. Hunde auch.,whole
+
+`cut` cuts at your marks, wherever they stand, and pairs piece n with piece n. With no marks it makes
+one pair. `whole` keeps the paragraph whole, and reports it as "kept whole by hand". A row with no
+decision is ignored.
+
+A row decides every paragraph with its source and target wording, in any archive and of any client.
+Whitespace, marks, tags and a `'` before a formula make no difference. The pairs' text and formatting
+always come from the archive, so a row in which you correct a word decides nothing. The limit is that
+wording that itself has `||` can't be decided. Nor can a paragraph that's blank, has an unpaired tag
+or isn't in two languages.
+
+Each row whose decision decided no paragraph is named on standard error, where the header is row 1,
+and the run still succeeds. It exits with 1, names the row and writes nothing for broken CSV, a missing
+column, an unknown decision, a `cut` with unequal numbers of marks or a blank piece, or a row that
+contradicts an earlier one.
 
 ## How far to trust it
 
@@ -72,15 +98,21 @@ language. A paragraph that stayed whole is in the same file, with `segtype="para
   none. A paragraph that names a client is never filed under one that it doesn't name. Each name in
   its `<tu>` becomes its client or stays in a property, unless that's an `x-occurrence`. A `<tuv>`'s
   properties are all read, but writing them is only tested.
-- *Cutting.* Both languages are cut just where the chosen alignment says, so piece n of one holds the
-  sentences that were matched with piece n of the other. Joined in order, the pieces give back the
-  exact wording, and only whitespace is left outside them.
+- *Cutting.* Unless a row decides the paragraph, both languages are cut just where the chosen alignment
+  says, so piece n of one holds the sentences that were matched with piece n of the other. Whoever cut
+  them, the pieces give back the archive's exact wording when they're joined in order, and only
+  whitespace is left outside them.
+- *Decisions.* Once a row's cells are read, its decision is refused or kept, and no later row changes
+  it. A paragraph with that wording, if it can be aligned at all, stays whole or is cut once for each
+  mark, after as many characters as were counted before the mark. That count leaves out whitespace and
+  `'`. The rows that are listed as not used are exactly those whose wording decided no paragraph.
 - *Tags.* Every piece closes each tag that it opens, and no other. Every character but whitespace has
   the tags around it that it had before. A piece's characters and tags are each written once, in
   order, and a `<bpt>` and its `<ept>` share an `i` that the piece's other tags don't have.
-- *Filing.* Every paragraph that's read is filed once: as pairs of piece n with piece n if it aligns,
+- *Filing.* Every paragraph that's read is filed once: as pairs of piece n with piece n if it's cut,
   and otherwise whole. Each pair has its piece number, neighbors and whitespace, and its paragraph's
-  number and client. The report gets a row for a paragraph exactly when it stays whole.
+  number and client. The report gives a reason for a paragraph exactly when it stays whole. The others
+  get a row only with `--report-all`.
 - *Combining.* Pairs share an entry exactly when they're identical and have the same client. Work
   with no client is never combined, and no occurrence is lost or repeated.
 - *Export.* Each entry is written once, with its client, its text in each language, its places, and
@@ -89,8 +121,9 @@ language. A paragraph that stayed whole is in the same file, with `segtype="para
   to be neither of them. The pairs are never saved over the report. This assumes that nobody moves
   the files during a run.
 
-**Checked on every paragraph:** its tags balance once the strays are set aside. A pair is one sentence
-to one, or one to two, its lengths are within the limit, and its numbers don't disagree.
+**Checked on every paragraph:** its tags balance once the strays are set aside. A pair that you didn't
+cut is one sentence to one, or one to two, its lengths are within the limit, and its numbers don't
+disagree.
 
 **Where the proofs stop.** They don't rule out a panic. All of this is only tested:
 - Decoding and parsing the XML, finding each `<tu>`, and turning inline elements into tags. That each
@@ -101,6 +134,10 @@ to one, or one to two, its lengths are within the limit, and its numbers don't d
 - Finding sentence ends, including initials, lists, capitals and footnote marks. Measuring lengths,
   finding numbers and names, choosing an alignment, and the other reasons for keeping a paragraph
   whole.
+- Reading the cuts: their CSV, which rows are refused, what counts as the same wording, and counting
+  the characters before a mark. Which side of a mark gets whitespace, a tag, a placeholder or a `'`.
+  That `--cuts` leaves the usual ratio of lengths alone, and that each unused row is printed. The marks
+  that `--report-all` shows.
 - That a pair of tags with no text between them is kept, if it's a bookmark or a footnote. The `x`
   numbers. The text and tags inside a tag's code, as in a footnote, where an `i` that the archive used
   twice may still be used twice.
@@ -113,6 +150,8 @@ archives in up to three languages, with overlapping, unpaired and mid-word tags,
 from paragraphs, headers and options. It also checks which sentences were paired. test/damage.py
 compares the XML reader with Python's, on slightly damaged archives. test/namespaces.py declares and
 uses prefixes on every kind of element, and checks that each name means the same in the pairs.
+test/by_hand.py edits the report of drawn archives, with marks anywhere, and checks each paragraph and
+each row that's named. It also checks that accepting the report's own marks changes nothing.
 
 The alignment doesn't understand either language. On paragraphs made from real software translations
 into German, French and Japanese, 89 to 97% were aligned correctly, under 1% wrongly, and the rest
