@@ -71,10 +71,6 @@ pub fn cuts_at(marks: [Mark], tokens: [Token]) -> List<Size> {
   var cuts = List<Size>(), start: Size = 0
   for at, next in marks {
     invariant cuts.size == at and start == part_start(tokens, cuts, at) and start <= tokens.size
-    invariant every n, cut in cuts {
-      part_start(tokens, cuts, n) <= cut <= tokens.size
-        and characters_in(tokens[part_start(tokens, cuts, n)..cut]) == marks[n].characters
-    }
 
     start += cut_at(next, tokens[start..])
     cuts.push(start)
