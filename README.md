@@ -136,8 +136,8 @@ disagree.
   whole.
 - Reading the cuts: their CSV, which rows are refused, what counts as the same wording, and counting
   the characters before a mark. Which side of a mark gets whitespace, a tag, a placeholder or a `'`.
-  That `--cuts` leaves the usual ratio of lengths alone, and that each unused row is printed. The marks
-  that `--report-all` shows.
+  That every row is read and reaches the paragraphs, that `--cuts` leaves the usual ratio of lengths
+  alone, and that each unused row is printed. The marks that `--report-all` shows.
 - That a pair of tags with no text between them is kept, if it's a bookmark or a footnote. The `x`
   numbers. The text and tags inside a tag's code, as in a footnote, where an `i` that the archive used
   twice may still be used twice.
