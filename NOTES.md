@@ -1,18 +1,16 @@
 # Notes
 
 ## Open questions
-- **Should a `'` that's really in the text count before `=`, `+`, `-` or `@`?** We assume not. Once
-  marks and line breaks are edited, it can't be told from the report's. So one row decides both `=A1`
-  and `'=A1`, and each keeps its own text.
-- **Is a row with more or fewer cells than the header broken CSV?** We assume so, since its decision
-  may have slid into a column that's ignored.
+- **Should a renamed client's old name stay in the pairs?** We assume so where the paragraph itself
+  gave it, since rule 8 says that no client's name on a paragraph is lost. It's kept as
+  `x-former-client`. An old name that came only from the header or `--client` isn't kept.
 
 ## Rules that must always hold
 1. Joining a paragraph's pieces gives me back its exact wording, in both languages.
 2. Pairs never cross: a paragraph's pieces come in the same order in both languages, and each holds
    the sentences that were matched with its partner's.
 3. Every piece has balanced tags, and every word keeps the formatting that it had.
-4. Two pairs are combined only if they're identical and belong to the same client.
+4. Two pairs are combined only if they're identical and belong to the same client, after any renaming.
 5. A paragraph that doesn't align convincingly stays whole, unless I've cut it myself, and the report
    tells me about it.
 6. None of my work is lost: every paragraph is in the output, and my archive and my cuts are never
@@ -28,6 +26,8 @@
     from the archive, never from my file.
 12. A paragraph that no row decides is cut just as it is without `--cuts`.
 13. No decision is dropped silently: it's carried out, or I'm told its row.
+14. Work whose client isn't an OLD of `--rename-client` keeps its client.
+15. Renaming never changes where a paragraph is cut.
 
 ## Other rules that a user would notice
 - Archives and pairs are TMX.
@@ -80,6 +80,11 @@
 - Clients' names are compared exactly, apart from whitespace around them. Several at the deciding
   step mean no client, and if that step is `--client-property`'s, each `x-client` is a former one.
 - A `client` property that `--client-property` overrules keeps its type, beside the new `x-client`.
+- Renaming comes after a paragraph's client is decided. So one that names both OLD and NEW at the
+  deciding step still has no client, and an OLD that was overruled is passed on as it's spelled.
+- In a renamed paragraph's `<tuv>`, an `x-client` that names OLD becomes `x-former-client`. Properties
+  of other types stay as they are there.
+- `--rename-client A=A` is refused, since A is both an OLD and a NEW.
 - A combined pair stands where it first occurred. It keeps every different note and property, and the
   first value of each attribute, such as a date. So it's the piece numbers that give a paragraph's
   order, and not the position in the file.
@@ -93,14 +98,18 @@
   prefixes. One whose prefix already means something else there gets a number after that prefix.
 - Of a file's header, only the client, source language and data type are passed on, and not its notes
   or other properties. An input's own `x-occurrence` properties are dropped.
-- If a paragraph has a client, the client properties of its `<tu>` that name that one, or are blank,
-  are replaced by a single `x-client`.
+- If a paragraph has a client, the client properties of its `<tu>` that name that one, before or
+  after renaming, or are blank, are replaced by a single `x-client`.
 - A cell of the report that a spreadsheet might run as a formula gets a `'` in front. So does such a
   part of a cell, after a line break, a tab, a comma or a semicolon.
 - The report's `decision` is always empty, even for a paragraph that was decided.
 - In the cuts, a column's name is matched in any case and trimmed, and each of the three may stand only
   once. Rows are numbered as in a spreadsheet, so a blank line counts and a line break in a cell
   doesn't. The file is in UTF-8, or UTF-16 with a byte-order mark.
+- A row of the cuts with more or fewer cells than the header is broken CSV, since its decision may
+  have slid into a column that's ignored.
+- A `'` before `=`, `+`, `-` or `@` never counts in a row's wording, even if it's really in the text. So
+  one row decides both `=A1` and `'=A1`, and each keeps its own text.
 - Capitals, accents and invisible characters count in a row's wording. Which two languages a paragraph
   is in doesn't matter. In `|||`, the first two are the mark. A piece is blank if it has only
   whitespace, invisible characters and `'`.
