@@ -3,6 +3,7 @@ import scan
 import unicode
 import ./inline { Formatted }
 import ./namespaces
+import ./renamings { Renamings }
 import ./xml { Attributes, Element, Node }
 
 // What the archive says about a paragraph or one of its languages, to be passed on to the pieces.
@@ -20,9 +21,12 @@ pub data Paragraph {
   line: Int,
   id: Text?,
   client: Text?,
+  original_client: Text?,  // before any renaming
   metadata: Metadata,
   sides: Sides,
 }
+
+pub fn Paragraph.is_renamed(self) -> Bool { @client != @original_client }
 
 // The types of the properties that say whose a pair is, and where it came from.
 pub const client_property = "x-client"
@@ -33,7 +37,11 @@ const former_client_property = "x-former-client"
 const usual_types: List<Text> = [client_property, "client"]
 
 // How to tell whose a paragraph is. `preferred` has the types that outrank the usual ones.
-pub data ClientRule { preferred: List<Text> = [], fallback: Text? = none }
+pub data ClientRule {
+  preferred: List<Text> = [],
+  fallback: Text? = none,
+  renamings: Renamings = Renamings.new(),
+}
 
 // What a paragraph takes from its file unless it says otherwise.
 type Defaults { source_language: Text?, client: Text?, attributes: Attributes }
@@ -75,7 +83,7 @@ pub fn each_paragraph<E>(text: Str, rule: ClientRule, visit: fn(Paragraph) fails
       number += 1
       unit = reader.finish(start)
       paragraph = read_paragraph(reader, unit, defaults, rule, number, lines.line_at(unit.offset))
-      check_prefixes(reader, unit, rule, paragraph.client)
+      check_prefixes(reader, unit, rule, paragraph.original_client)
       visit(paragraph)
     }
   }
@@ -100,12 +108,30 @@ fn read_paragraph(
   number: Int,
   line: Int,
 ) -> Paragraph {
-  claim if succeeds { result.client == rule.client_of(unit, defaults.client) }
+  claim if succeeds {
+    result.original_client == rule.client_of(unit, defaults.client)
+  }
 
-  // Work that names its own client is never filed under one that it doesn't name.
+  // An old name becomes its new one. Other work keeps its client, or still has none.
+  claim if succeeds {
+    if result.original_client is some(name) and rule.renamings.new_names.has(name) {
+      result.client == rule.renamings.new_names[name] and result.is_renamed()
+    } else {
+      result.client == result.original_client and not result.is_renamed()
+    }
+  }
+
+  // Nothing is left under an old name.
+  claim if succeeds and result.client is some(name) { not rule.renamings.new_names.has(name) }
+
+  // Work that names its own client is only filed under one that it names, or that one's new name.
   claim if succeeds {
     every name: Text {
-      if rule.is_named(unit, name) and result.client is some(client) { rule.is_named(unit, client) }
+      if rule.is_named(unit, name) and result.client is some(client) {
+        result.original_client is some(own)
+          and rule.is_named(unit, own)
+          and (client == own or rule.renamings.new_names.get(own) == client)
+      }
     }
   }
 
@@ -118,8 +144,10 @@ fn read_paragraph(
   claim if succeeds {
     every child in elements {
       child.name == "tuv"
-        or rule.is_rewritten(child, result.client)
-        or result.metadata.details.has(detail(child, rule.former_clients(unit, result.client)))
+        or rule.is_rewritten(child, result.original_client)
+        or result.metadata.details.has(
+          detail(child, rule.former_clients(unit, result.original_client))
+        )
     }
   }
 
@@ -127,7 +155,9 @@ fn read_paragraph(
   claim if succeeds {
     every child in elements {
       if rule.name_in(child) is some(name) {
-        result.client == name or is_kept(child, result.metadata.details)
+        result.client == name
+          or is_kept(child, result.metadata.details)
+          or (result.original_client == name and result.metadata.details.has(as_former(name)))
       }
     }
   }
@@ -142,15 +172,20 @@ fn read_paragraph(
 
   if unit.name != "tu" { fail reader.error_at(unit, "expected <tu>") }
 
-  client = rule.client_of(unit, defaults.client)
-  former_clients = rule.former_clients(unit, client)
+  original_client = rule.client_of(unit, defaults.client)
+  client = rule.renamings.name_for(original_client)
+  former_clients = rule.former_clients(unit, original_client)
   var sides = List<Side>(), details = List<Text>()
+  if original_client is some(name) and client != name and rule.names(unit, name) {
+    details.push(as_former(name))
+  }
+
   for at, child in elements_in(reader, unit) {
     invariant sides.size == elements[..at].count(done => done.name == "tuv")
 
     if child.name == "tuv" {
       sides.push(read_side(reader, child, former_clients))
-    } else if not rule.is_rewritten(child, client) {
+    } else if not rule.is_rewritten(child, original_client) {
       details.push(detail(child, former_clients))
     }
   }
@@ -166,7 +201,8 @@ fn read_paragraph(
   }
 
   id: Text? = unit.attributes.get("tuid")
-  Paragraph { number, line, id, client, metadata: Metadata { attributes, details }, sides }
+  metadata = Metadata { attributes, details }
+  Paragraph { number, line, id, client, original_client, metadata, sides }
 }
 
 fn read_side(reader: xml.Reader, variant: Element, former_clients: Set<Text>) -> Side {
@@ -192,10 +228,10 @@ fn read_side(reader: xml.Reader, variant: Element, former_clients: Set<Text>) ->
 
 // Refuses a prefix that would be passed on with no declaration, since the pairs couldn't be read.
 // The output has its own <seg>, and its own version of the properties that it rewrites.
-fn check_prefixes(reader: xml.Reader, unit: Element, rule: ClientRule, client: Text?) {
+fn check_prefixes(reader: xml.Reader, unit: Element, rule: ClientRule, original_client: Text?) {
   check_declared(reader, unit)
   for child in elements_in(reader, unit) {
-    if rule.is_rewritten(child, client) { continue }
+    if rule.is_rewritten(child, original_client) { continue }
     check_declared(reader, child)
     for part in child.children {
       :element(element) = part else continue
@@ -254,22 +290,34 @@ fn has_type(element: Element, kinds: [Text]) -> Bool {
 }
 
 // Whether the output says this in its own way, so that a copy would repeat or contradict it.
-fn ClientRule.is_rewritten(self, element: Element, client: Text?) -> Bool {
+fn ClientRule.is_rewritten(self, element: Element, original_client: Text?) -> Bool {
   if is_property(element, occurrence_property) { return true }
   if not (has_type(element, @preferred) or has_type(element, usual_types)) { return false }
   text = element.text()
-  client is some(name) and (unicode.trim(text).is_empty() or unicode.trim(text) == name)
+  name = unicode.trim(text)
+  original_client is not none
+    and (name.is_empty() or name == original_client or name == @renamings.name_for(original_client))
 }
 
-// The names in the paragraph's x-client properties that a preferred type has overruled.
-fn ClientRule.former_clients(self, unit: Element, client: Text?) -> Set<Text> {
+// The names in the paragraph's x-client properties that a preferred type or a renaming overrules.
+fn ClientRule.former_clients(self, unit: Element, original_client: Text?) -> Set<Text> {
+  client = @renamings.name_for(original_client)
   is_overruled = not clients_in(@preferred, unit).is_empty()
     and not @preferred.any(kind => unicode.equals_no_case(kind, client_property))
-  if is_overruled {
+  if is_overruled or client != original_client {
     clients_in([client_property], unit).filter(name => name != client)
   } else {
     Set()
   }
+}
+
+// Whether the paragraph gives this name itself, and doesn't just inherit it.
+fn ClientRule.names(self, unit: Element, name: Str) -> Bool {
+  clients_in(@preferred, unit).has(name) or clients_in(usual_types, unit).has(name)
+}
+
+fn as_former(name: Str) -> Text {
+  Element.with_text("prop", Map.of_pairs([("type", former_client_property)]), name).source()
 }
 
 // A note or a property as it's passed on.

@@ -9,17 +9,19 @@ import ./archive { ClientRule, Paragraph }
 import ./decisions { Decisions }
 import ./export
 import ./remodel { Aligner, Outcome, Survey }
+import ./renamings
 
 // Remodels TMX files of paragraph pairs as one TMX file of sentence pairs.
 data Options {
   archives: Archives,
   abbreviations: cli.File,  // a folder with a list for each language, such as en.txt
-  out: cli.File,            // where to write the sentence pairs
-  report: cli.File,         // where to list the paragraphs that stayed whole, as CSV
-  report_all: Bool,         // list the other paragraphs too, with || at each cut
-  cuts: cli.File?,          // an edited copy of the report, with your own decisions
-  client: Name?,            // the client for paragraphs that name none
-  client_property: Name?,   // a type of <prop> that names the client, ahead of x-client and client
+  out: cli.File,  // where to write the sentence pairs
+  report: cli.File,  // where to list the paragraphs that stayed whole, as CSV
+  report_all: Bool,  // list the other paragraphs too, with || at each cut
+  cuts: cli.File?,  // an edited copy of the report, with your own decisions
+  client: Name?,  // the client for paragraphs that name none
+  client_property: Name?,  // a type of <prop> that names the client, ahead of x-client and client
+  rename_client: List<Text>,  // file the work of client OLD under NEW; may be given many times
 }
 
 type Archives = List<cli.File> where it.size > 0, "needs at least one file"
@@ -33,7 +35,8 @@ Options is cli.Cli {
   report_all as "--report-all",
   cuts as "--cuts FILE",
   client as "--client NAME",
-  client_property as "--client-property TYPE"
+  client_property as "--client-property TYPE",
+  rename_client as "--rename-client OLD=NEW"
 }
 
 // The ways that a run can fail. Each one holds the message for the user.
@@ -51,6 +54,10 @@ fn client_rule(options: Options) -> ClientRule {
   var rule = ClientRule {}
   if options.client is some(name) { rule.fallback = unicode.trim(name) }
   if options.client_property is some(kind) { rule.preferred = [kind] }
+  rule.renamings = renamings.read(options.rename_client) catch bad {
+    fail Failure.unusable("--rename-client: {bad.problem}")
+  }
+
   rule
 }
 
@@ -119,13 +126,12 @@ fn each_paragraph(archives: [Archive], rule: ClientRule, visit: fn(Str, Paragrap
   }
 }
 
-fn remodel_archives(options: Options, cuts: Decisions) -> Outcome {
+fn remodel_archives(options: Options, rule: ClientRule, cuts: Decisions) -> Outcome {
   if io.is_within(options.out.path(), options.report.path()) {
     fail Failure.unusable(shared_output)
   }
 
   archives = read_archives(options)
-  rule = client_rule(options)
   var survey = Survey.new()
   each_paragraph(archives, rule, (_, paragraph) => survey.add(paragraph))
 
@@ -202,8 +208,9 @@ fn run(options: Options) {
 
   claim if succeeds { save returned _ }
 
+  rule = client_rule(options)
   cuts = read_cuts(options) catch io.Error(e) { fail Failure.unusable("{e.unquoted()}") }
-  outcome = remodel_archives(options, cuts) catch io.Error(e) {
+  outcome = remodel_archives(options, rule, cuts) catch io.Error(e) {
     fail Failure.unusable("{e.unquoted()}")
   }
 

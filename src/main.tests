@@ -552,6 +552,108 @@ test "the cuts are never an output" with scenarios {
   })
 }
 
+const to_acme = "--rename-client 'ACME GmbH=Acme'"
+
+// An archive that has `lid` once for each of these clients. A blank one names nobody.
+fn lids(header_client: Str, clients: [Text]) -> Text {
+  archive_of(clients.map(client => unit(client, lid.0, lid.1)))
+    .replace("'en'/>", "'en'>{prop("x-client", header_client)}</header>")
+}
+
+test "a renamed client's pairs are combined with those of its new name" with scenarios {
+  with_tool(() => {
+    write_file("archive.tmx", lids("ACME GmbH", [""]))
+    write_file("2024.tmx", lids("Acme", [""]))
+    outcome = run_command("{command} 2024.tmx {to_acme}")
+    expect outcome.exit_code == 0 and outcome.stderr.contains("Entries written: 2\n")
+    expect written_properties() == ["x-client=Acme * *", "x-client=Acme * *"]
+  })
+}
+
+test "several names can become one, even that of --client" with scenarios {
+  with_tool(() => {
+    write_file("archive.tmx", lids("ACME GmbH", ["", "Bolt"]))
+    write_file("2019.tmx", lids("", ["", "Acme"]))
+    options = "--client 'Acme AG' {to_acme} --rename-client ' Acme AG = Acme ' {to_acme}"
+    outcome = run_command("{command} 2019.tmx {options}")
+    expect outcome.exit_code == 0
+    expect written_properties()
+      == ["Acme * * *", "Acme * * *", "Bolt *", "Bolt *"].map(own => "x-client={own}")
+  })
+}
+
+test "a name in another case isn't renamed, and nor is work with no client" with scenarios {
+  with_tool(() => {
+    write_file("archive.tmx", lids("acme gmbh", [""]))
+    write_file("2019.tmx", lids("", [""]).replace(prop("x-client", ""), ""))
+    outcome = run_command("{command} 2019.tmx {to_acme}")
+    expect outcome.exit_code == 0
+    expect written_properties() == ["x-client=acme gmbh *", "x-client=acme gmbh *", "*", "*"]
+  })
+}
+
+test "a whole paragraph is renamed in the report too, and so is one that's cut by hand"
+    with scenarios {
+  with_tool(() => {
+    units = [
+      unit("", "The cable is 6 ft long.", "Das Kabel ist 1,8 m lang."),
+      unit("", terms.0, terms.1),
+    ]
+    write_file("archive.tmx", lids("ACME GmbH", []).replace("</body>", "{units.join("")}</body>"))
+    outcome = run_with_cuts([columns, "{terms.0},{terms.1},cut"], " {to_acme}")
+    expect outcome.exit_code == 0
+    expect written_properties() == ["x-client=Acme *", "x-client=Acme *"]
+    expect read_file("report.csv") is some(text)
+      and csv.rows(text, ',').map(row => row[4]) == ["client", "Acme"]
+  })
+}
+
+test "an old name that the paragraph gave itself is kept, but never as its x-client"
+    with scenarios {
+  with_tool(() => {
+    (before, after) = (prop("x-client", "Old"), prop("x-client", "New"))
+    renamed = "x-client=New x-former-client=Old"
+    for (in_unit, in_side, expected) in [
+      (before, "", "{renamed} *"),
+      (prop("client", " Old ") + before, "", "{renamed} *"),
+      (prop("Kunde", "Old") + after, "", "{renamed} *"),
+      (prop("Kunde", "Old") + prop("x-client", "Bolt"), "", "{renamed} x-former-client=Bolt *"),
+      ("", before, "{renamed} * x-former-client=Old"),
+      ("", prop("client", "Old"), "{renamed} * client=Old"),
+      (prop("Kunde", "Old"), after, "{renamed} * x-client=New"),
+      (`<prop type="client" m:a="undeclared">Old</prop>`, "", "{renamed} *"),
+      // None of these has Old for its client.
+      (before + after, "", "x-client=Old x-client=New *"),
+      (prop("Kunde", "Bolt") + before, "", "x-client=Bolt x-former-client=Old *"),
+    ] {
+      write_file("archive.tmx", manuals("", [in_unit]).replace("<seg>Keep", "{in_side}<seg>Keep"))
+      expect run_command("{command} --client-property Kunde --rename-client Old=New").exit_code == 0
+      expect written_properties() == [expected]
+    }
+  })
+}
+
+test "a bad renaming is refused before anything is read or written" with scenarios {
+  with_tool(() => {
+    write_file("cuts.csv", "broken")
+    for (options, problem) in [
+      ("--rename-client Acme", `"Acme" has no =`),
+      ("--rename-client 'ACME GmbH= '", `"ACME GmbH= " has a blank name`),
+      ("{to_acme} --rename-client 'ACME GmbH=Bolt'", `"ACME GmbH" can't be both "Acme" and "Bolt"`),
+      (
+        "--rename-client 'ACME GmbH=Acme AG' --rename-client 'Acme AG=Acme'",
+        `"Acme AG" is both an OLD and a NEW`,
+      ),
+    ] {
+      expected = refusal(2, "--rename-client: {problem}")
+      expect run_command("{command} {options}") == expected
+      expect run_command("{command} {options} --cuts cuts.csv") == expected
+    }
+
+    expect read_file("out.tmx") is none and read_file("report.csv") is none
+  })
+}
+
 test "an empty archive gives an empty memory" with scenarios {
   with_tool(() => {
     write_file("archive.tmx", archive_of([]))
