@@ -219,13 +219,18 @@ fn run(options: Options) {
 }
 
 fn print_summary(options: Options, cuts: Decisions, outcome: Outcome) {
-  file = options.cuts else return io.print_error(outcome.summary())
+  var summary = outcome.summary()
+  if not options.rename_client.is_empty() {
+    summary.add("\nParagraphs with a renamed client: {outcome.renamed}")
+  }
+
+  file = options.cuts else return io.print_error(summary)
   unused = cuts.rows_without(outcome.decided_wordings)
   for row in unused {
     io.print_error("resegment: {file.text()}: row {row} decided no paragraph")
   }
 
-  io.print_error(outcome.summary())
+  io.print_error(summary)
   io.print_error("Paragraphs decided by hand: {outcome.decided}\nDecisions not used: {unused.size}")
 }
 

@@ -560,12 +560,16 @@ fn lids(header_client: Str, clients: [Text]) -> Text {
     .replace("'en'/>", "'en'>{prop("x-client", header_client)}</header>")
 }
 
+fn totals(entries: Int, renamed: Int) -> Text {
+  "Entries written: {entries}\nParagraphs with a renamed client: {renamed}\n"
+}
+
 test "a renamed client's pairs are combined with those of its new name" with scenarios {
   with_tool(() => {
     write_file("archive.tmx", lids("ACME GmbH", [""]))
     write_file("2024.tmx", lids("Acme", [""]))
     outcome = run_command("{command} 2024.tmx {to_acme}")
-    expect outcome.exit_code == 0 and outcome.stderr.contains("Entries written: 2\n")
+    expect outcome.exit_code == 0 and outcome.stderr.ends_with(totals(2, renamed: 1))
     expect written_properties() == ["x-client=Acme * *", "x-client=Acme * *"]
   })
 }
@@ -576,7 +580,7 @@ test "several names can become one, even that of --client" with scenarios {
     write_file("2019.tmx", lids("", ["", "Acme"]))
     options = "--client 'Acme AG' {to_acme} --rename-client ' Acme AG = Acme ' {to_acme}"
     outcome = run_command("{command} 2019.tmx {options}")
-    expect outcome.exit_code == 0
+    expect outcome.exit_code == 0 and outcome.stderr.ends_with(totals(4, renamed: 2))
     expect written_properties()
       == ["Acme * * *", "Acme * * *", "Bolt *", "Bolt *"].map(own => "x-client={own}")
   })
@@ -587,7 +591,7 @@ test "a name in another case isn't renamed, and nor is work with no client" with
     write_file("archive.tmx", lids("acme gmbh", [""]))
     write_file("2019.tmx", lids("", [""]).replace(prop("x-client", ""), ""))
     outcome = run_command("{command} 2019.tmx {to_acme}")
-    expect outcome.exit_code == 0
+    expect outcome.exit_code == 0 and outcome.stderr.ends_with(totals(4, renamed: 0))
     expect written_properties() == ["x-client=acme gmbh *", "x-client=acme gmbh *", "*", "*"]
   })
 }
@@ -601,7 +605,8 @@ test "a whole paragraph is renamed in the report too, and so is one that's cut b
     ]
     write_file("archive.tmx", lids("ACME GmbH", []).replace("</body>", "{units.join("")}</body>"))
     outcome = run_with_cuts([columns, "{terms.0},{terms.1},cut"], " {to_acme}")
-    expect outcome.exit_code == 0
+    by_hand = "Paragraphs decided by hand: 1\nDecisions not used: 0\n"
+    expect outcome.exit_code == 0 and outcome.stderr.ends_with(totals(2, renamed: 2) + by_hand)
     expect written_properties() == ["x-client=Acme *", "x-client=Acme *"]
     expect read_file("report.csv") is some(text)
       and csv.rows(text, ',').map(row => row[4]) == ["client", "Acme"]

@@ -105,6 +105,7 @@ pub type Outcome {
   pub readonly paragraphs: Size,
   pub readonly sentence_pairs: Size,
   pub readonly reports_all: Bool,
+  pub readonly renamed: Size,  // how many paragraphs have a renamed client
   pub readonly decided: Size,  // how many paragraphs were decided by hand
   pub readonly decided_wordings: Set<Wording>,
 }
@@ -130,6 +131,7 @@ pub fn Outcome.new(reports_all: Bool) -> Outcome {
     paragraphs: 0,
     sentence_pairs: 0,
     reports_all,
+    renamed: 0,
     decided: 0,
     decided_wordings: Set(),
   }
@@ -141,6 +143,7 @@ pub fn Outcome.add(edit self, file: Str, paragraph: Paragraph, aligner: Aligner)
   claim @paragraphs == old @paragraphs + 1 and @memory.filings.size > earlier.size
   claim identical(@memory.filings[..earlier.size], earlier)
   claim @reports_all == old @reports_all
+  claim @renamed == old @renamed + if paragraph.is_renamed() { 1 } else { 0 }
 
   // A paragraph that aligns is filed as its pairs, and is only reported if all are.
   claim if aligner.pairs_of(paragraph) returns _ {
@@ -185,6 +188,7 @@ pub fn Outcome.add(edit self, file: Str, paragraph: Paragraph, aligner: Aligner)
   }
 
   @paragraphs += 1
+  if paragraph.is_renamed() { @renamed += 1 }
   if aligner.decisions.wording_for(paragraph) is some(wording) {
     @decided += 1
     @decided_wordings.add(wording)
