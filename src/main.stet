@@ -21,7 +21,7 @@ data Options {
   cuts: cli.File?,  // an edited copy of the report, with your own decisions
   client: Name?,  // the client for paragraphs that name none
   client_property: Name?,  // a type of <prop> that names the client, ahead of x-client and client
-  rename_client: List<Text>,  // file the work of client OLD under NEW; may be given many times
+  rename_client: List<Text>,  // file the work of client OLD under NEW
 }
 
 type Archives = List<cli.File> where it.size > 0, "needs at least one file"
