@@ -33,6 +33,7 @@ class Original:
     tu: ElementTree.Element
     source_language: str
     client: str | None
+    is_renamed: bool
     attributes: dict
     details: list
 
@@ -164,11 +165,10 @@ def client_of(tu, header, kinds, fallback):
     return fallback and fallback.strip()
 
 
-def mark_former_clients(tu, kinds, client):
-    if names(tu, kinds):
-        for own in tu.iter():
-            if is_property(own, ["x-client"]) and own.text.strip() not in ["", client]:
-                own.set("type", "x-former-client")
+def mark_former_clients(tu, client):
+    for own in tu.iter():
+        if is_property(own, ["x-client"]) and own.text.strip() not in ["", client]:
+            own.set("type", "x-former-client")
 
 
 def drop_rewritten(tu, kinds, client):
@@ -178,14 +178,17 @@ def drop_rewritten(tu, kinds, client):
             tu.remove(own)
 
 
-def read_originals(archives, kinds, fallback):
+def read_originals(archives, kinds, fallback, renamings={}):
     """Returns the paragraphs in order, by their file and number."""
     originals = {}
     for archive in archives:
         header, line = ElementTree.fromstring(archive.header), 2
         for number, drawn in enumerate(archive.paragraphs, 1):
             tu = ElementTree.fromstring(drawn.xml)
-            client = client_of(tu, header, kinds, fallback)
+            old = client_of(tu, header, kinds, fallback)
+            client, is_renamed = renamings.get(old, old), old in renamings
+            keeps_old = is_renamed and old in names(tu, kinds + USUAL)
+            former = [("prop", (("type", "x-former-client"),), old)] if keeps_old else []
             named = tu.get("srclang") or header.get("srclang")
             source = named if named in sides(tu) else next(iter(sides(tu)))
             attributes = {
@@ -193,10 +196,13 @@ def read_originals(archives, kinds, fallback):
                 for name, value in header.items() + tu.items()
                 if name not in ["tuid", "srclang"]
             }
-            mark_former_clients(tu, kinds, client)
+            is_overruled = is_renamed or names(tu, kinds)
+            drop_rewritten(tu, kinds, old)
             drop_rewritten(tu, kinds, client)
+            if is_overruled:
+                mark_former_clients(tu, client)
             originals[archive.name, number] = Original(
-                drawn, line, tu, source, client, attributes, details(tu)
+                drawn, line, tu, source, client, is_renamed, attributes, former + details(tu)
             )
             line += drawn.xml.count("\n")
     return originals
@@ -287,12 +293,14 @@ def check_pairing(drawn, own):
         ]
 
 
-def check_clients(drawn, kinds, own):
-    """Each entry has every client's name that its paragraph has, and is filed under no other."""
+def check_clients(drawn, kinds, renamings, own):
+    """Each entry has every client's name that its paragraph has, and is filed under no other,
+    unless that's the new name of one of them."""
     named = names(ElementTree.fromstring(drawn.xml), kinds + USUAL)
+    allowed = named | {renamings.get(name, name) for name in named}
     for _, tu in own:
         assert named <= names(tu, kinds + USUAL + ["x-former-client"])
-        assert not named or {name.strip() for name in properties(tu, "x-client")} - {""} <= named
+        assert not named or {name.strip() for name in properties(tu, "x-client")} - {""} <= allowed
 
 
 def as_cell(text):
@@ -309,18 +317,29 @@ def check_row(row, original, own):
     assert row["reason"] == original.drawn.obstacle if original.drawn.obstacle else row["reason"]
 
 
-def check_run(client_property=None, client=None):
+def cuts(pieces):
+    """What stands at each place, whatever it was combined with."""
+    return {
+        json.dumps(place): (tu.get("segtype"), *map(ElementTree.tostring, tu.iter("seg")))
+        for own in pieces.values()
+        for place, tu in own
+    }
+
+
+def check_run(client_property=None, client=None, renamings={}):
     archives = drawing.archives(COUNT)
     for archive in archives:
         pathlib.Path(archive.name).write_bytes(archive.bytes())
     command = [os.environ["PROGRAM"], *(archive.name for archive in archives)]
     command += "-a lists -o out.tmx -r report.csv".split()
     command += ["--client-property", client_property] if client_property else []
-    subprocess.run(command + (["--client", client] if client else []), check=True)
+    command += ["--client", client] if client else []
+    options = [f"--rename-client={old}={new}" for old, new in renamings.items()]
+    printed = subprocess.run(command + options, check=True, capture_output=True, text=True).stderr
     assert all(pathlib.Path(archive.name).read_bytes() == archive.bytes() for archive in archives)
 
     kinds = [client_property] if client_property else []
-    originals = read_originals(archives, kinds, client)
+    originals = read_originals(archives, kinds, client, renamings)
     pieces, whole = read_pieces(originals), []
     with open("report.csv", encoding="utf-8-sig", newline="") as file:
         rows = [((row["file"], int(row["paragraph"])), row) for row in csv.DictReader(file)]
@@ -329,7 +348,7 @@ def check_run(client_property=None, client=None):
         own = sorted(pieces[where], key=lambda piece: piece[0]["piece"])
         try:
             assert own
-            check_clients(original.drawn, kinds, own)
+            check_clients(original.drawn, kinds, renamings, own)
             check_places(original, own)
             check_rejoins(original, own)
             if own[0][1].get("segtype") == "paragraph":
@@ -348,6 +367,12 @@ def check_run(client_property=None, client=None):
     assert len(plain) * 0.04 < len(plain.intersection(whole)) < len(plain) * 0.1, len(whole)
     assert max(map(len, pieces.values())) >= 1_999
 
+    if renamings:
+        count = sum(original.is_renamed for original in originals.values())
+        assert count and printed.endswith(f"Paragraphs with a renamed client: {count}\n")
+        subprocess.run(command, check=True, capture_output=True)
+        assert cuts(pieces) == cuts(read_pieces(read_originals(archives, kinds, client)))
+
 
 def prepare():
     csv.field_size_limit(sys.maxsize)
@@ -361,3 +386,5 @@ if __name__ == "__main__":
     check_run()
     check_run(client="Acme")
     check_run(client_property="x-owner", client=" Bolt & Sons\u00a0")
+    check_run(client="Cork", renamings={"acme": "Acme", "Cork": "Acme", "Nobody": "Dax"})
+    check_run(client_property="x-owner", renamings={"Acme": "Bolt & Sons", "Dax": "<D=x>"})
