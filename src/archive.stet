@@ -182,6 +182,19 @@ fn read_paragraph(
 
   for at, child in elements_in(reader, unit) {
     invariant sides.size == elements[..at].count(done => done.name == "tuv")
+    invariant if original_client is some(name) and client != name and rule.names(unit, name) {
+      details.has(as_former(name))
+    }
+
+    invariant every done in elements[..at] {
+      if rule.name_in(done) is some(name) {
+        client == name
+          or is_kept(done, details)
+          or (original_client == name and details.has(as_former(name)))
+      }
+    }
+
+    proof names_are_found(rule, unit, child)
 
     if child.name == "tuv" {
       sides.push(read_side(reader, child, former_clients))
@@ -313,6 +326,8 @@ fn ClientRule.former_clients(self, unit: Element, original_client: Text?) -> Set
 
 // Whether the paragraph gives this name itself, and doesn't just inherit it.
 fn ClientRule.names(self, unit: Element, name: Str) -> Bool {
+  claim result == @is_named(unit, name)
+
   clients_in(@preferred, unit).has(name) or clients_in(usual_types, unit).has(name)
 }
 
@@ -363,6 +378,14 @@ spec fn ClientRule.name_in(self, element: Element) -> Str? {
   name = unicode.trim(element.text())
   is_client = has_type(element, @preferred) or has_type(element, ["x-client", "client"])
   if is_client and not is_property(element, "x-occurrence") and name != "" { name } else { none }
+}
+
+proof fn names_are_found(rule: ClientRule, parent: Element, child: Element) {
+  require any found in elements_among(parent.children) { identical(found, child) }
+
+  claim if rule.name_in(child) is some(name) { rule.is_named(parent, name) }
+
+  prove any node in parent.children { node is :element(found) and identical(found, child) }
 }
 
 // Whether one of the details is a property with the same content, of whatever type.

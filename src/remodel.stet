@@ -99,6 +99,18 @@ fn Aligner.pairs_of(self, paragraph: Paragraph) -> Split {
   }
 }
 
+// Where a paragraph is cut depends on its languages and their text, and not on whose it is.
+pub proof fn cuts_ignore_the_client(aligner: Aligner, paragraph: Paragraph, renamed: Paragraph) {
+  require renamed.sides.size == paragraph.sides.size
+  require every at, side in paragraph.sides {
+    renamed.sides[at].language == side.language and identical(renamed.sides[at].text, side.text)
+  }
+
+  claim if aligner.pairs_of(paragraph) returns pairs {
+    aligner.pairs_of(renamed) returns same and identical(same, pairs)
+  }
+}
+
 pub type Outcome {
   pub readonly memory: Memory,
   pub readonly report: Report,
