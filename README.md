@@ -50,6 +50,14 @@ paragraph's TYPE, its `x-client` or `client`, the header's TYPE, the header's `x
 and `--client`. Several different names at that step mean no client. Where TYPE decides and the
 paragraph's `x-client` names somebody else, that property is kept as `x-former-client`.
 
+**One client, several names.** `--rename-client "ACME GmbH=Acme"` files the first client's work under
+the second name, in the pairs and the report, so its repeats are combined with that one's. Give it as
+often as you like. It's split at the first `=`, and both names are trimmed and compared exactly. It
+applies once a paragraph's client is decided, and the summary counts the paragraphs that it renamed. If
+the paragraph itself gave the old name, that's kept as `x-former-client`. It exits with 2 and writes
+nothing for a value with no `=`, a blank name, an old name with two new ones, or a name that's both
+old and new.
+
 **The pairs.** Each has its client, its paragraph's notes and properties, and an `x-occurrence`
 property for each place where it stood:
 
@@ -95,9 +103,13 @@ contradicts an earlier one.
   its text, in order.
 - *Clients.* A paragraph or a header gets the client that it names by `--client-property`, or else
   the one that it names in the usual way, or else what it inherits. With several at that step it gets
-  none. A paragraph that names a client is never filed under one that it doesn't name. Each name in
-  its `<tu>` becomes its client or stays in a property, unless that's an `x-occurrence`. A `<tuv>`'s
-  properties are all read, but writing them is only tested.
+  none. A paragraph that names a client is only filed under one that it names, or that one's new
+  name. Each name in its `<tu>` becomes its client or stays in a property, unless that's an
+  `x-occurrence`. A `<tuv>`'s properties are all read, but writing them is only tested.
+- *Renaming.* Once your renamings are split into names and accepted, each of them holds, and no other.
+  A paragraph whose client is an old name gets the new one, and is counted. Any other keeps its
+  client, or still has none. Within a run, paragraphs with the same languages, text and tags are cut
+  alike, whoever's they are.
 - *Cutting.* Unless a row decides the paragraph, both languages are cut just where the chosen alignment
   says, so piece n of one holds the sentences that were matched with piece n of the other. Whoever cut
   them, the pieces give back the archive's exact wording when they're joined in order, and only
@@ -131,6 +143,9 @@ disagree.
 - Which language is the source, how a property's type is matched, and which become `x-former-client`.
   That `--client-property` reaches the rule for clients, and that a paragraph inherits from its own
   file's header and then from `--client`.
+- Splitting and trimming a renaming, and that only bad ones are refused. That they reach the rule for
+  clients, that they leave a paragraph's text and the usual ratio of lengths alone, and that their
+  count is printed.
 - Finding sentence ends, including initials, lists, capitals and footnote marks. Measuring lengths,
   finding numbers and names, choosing an alignment, and the other reasons for keeping a paragraph
   whole.
@@ -147,9 +162,10 @@ disagree.
 
 test/rejoin.py checks the rules again on the written files, with independent parsers. It draws several
 archives in up to three languages, with overlapping, unpaired and mid-word tags, notes, and clients
-from paragraphs, headers and options. It also checks which sentences were paired. test/damage.py
-compares the XML reader with Python's, on slightly damaged archives. test/namespaces.py declares and
-uses prefixes on every kind of element, and checks that each name means the same in the pairs.
+from paragraphs, headers and options. It also checks which sentences were paired, and that renaming
+clients moves no cut. test/damage.py compares the XML reader with Python's, on slightly damaged
+archives. test/namespaces.py declares and uses prefixes on every kind of element, and checks that each
+name means the same in the pairs.
 test/by_hand.py edits the report of drawn archives, with marks anywhere, and checks each paragraph and
 each row that's named. It also checks that accepting the report's own marks changes nothing.
 
