@@ -384,8 +384,6 @@ proof fn names_are_found(rule: ClientRule, parent: Element, child: Element) {
   require any found in elements_among(parent.children) { identical(found, child) }
 
   claim if rule.name_in(child) is some(name) { rule.is_named(parent, name) }
-
-  prove any node in parent.children { node is :element(found) and identical(found, child) }
 }
 
 // Whether one of the details is a property with the same content, of whatever type.
