@@ -101,41 +101,41 @@ contradicts an earlier one.
 **Proved for every input,** from a paragraph's parsed XML to the text of its entries:
 - *Reading.* A paragraph has as many languages as it has `<tuv>`s, and reading a `<seg>` keeps all of
   its text, in order.
-- *Clients.* A paragraph or a header gets the client that it names by `--client-property`, or else
-  the one that it names in the usual way, or else what it inherits. With several at that step it gets
-  none. A paragraph that names a client is only filed under one that it names, or that one's new
-  name. Each name in its `<tu>` becomes its client or stays in a property, unless that's an
-  `x-occurrence`. A `<tuv>`'s properties are all read, but writing them is only tested.
+- *Clients.* A paragraph or a header gets the client that it names by `--client-property`, or else by
+  `x-client` or `client`, or else the one that it inherits. A paragraph that names a client is only
+  filed under one that it names, or that one's new name. Each client's name in its `<tu>` becomes its
+  client or stays in a property. With several names at the deciding step it has no client, but its
+  entries keep those properties, so they may still have an `x-client`.
 - *Renaming.* Once your renamings are split into names and accepted, each of them holds, and no other.
   A paragraph whose client is an old name gets the new one, and is counted. Any other keeps its
-  client, or still has none. Within a run, paragraphs with the same languages, text and tags are cut
-  alike, whoever's they are.
-- *Cutting.* Unless a row decides the paragraph, both languages are cut just where the chosen alignment
-  says, so piece n of one holds the sentences that were matched with piece n of the other. Whoever cut
-  them, the pieces give back the archive's exact wording when they're joined in order, and only
-  whitespace is left outside them.
-- *Decisions.* Once a row's cells are read, its decision is refused or kept, and no later row changes
-  it. A paragraph with that wording, if it can be aligned at all, stays whole or is cut once for each
-  mark, after as many characters as were counted before the mark. That count leaves out whitespace and
-  `'`. The rows that are listed as not used are exactly those whose wording decided no paragraph.
+  client, or still has none. Changing only a paragraph's client never moves its cuts.
+- *Cutting.* Joining a paragraph's pieces in order gives back its exact wording, and only whitespace is
+  left outside them. Unless you cut it yourself, both languages are cut just where the chosen
+  alignment says, so piece n of one holds the sentences that were matched with piece n of the other.
+- *Decisions.* Once a row of your cuts is read, its decision is refused or kept, and no later row
+  changes it. Each paragraph with that wording, if it can be aligned at all, stays whole or is cut once
+  at each mark, as the row says. The cut has as many characters before it as the mark, not counting
+  whitespace and `'`. The rows listed as not used are exactly those that decided no paragraph.
 - *Tags.* Every piece closes each tag that it opens, and no other. Every character but whitespace has
-  the tags around it that it had before. A piece's characters and tags are each written once, in
-  order, and a `<bpt>` and its `<ept>` share an `i` that the piece's other tags don't have.
+  the tags around it that it had before, so tags around whitespace alone may be dropped. A piece's
+  characters and tags are each written once, in order, and a `<bpt>` and its `<ept>` share an `i` that
+  the piece's other tags don't have.
 - *Filing.* Every paragraph that's read is filed once: as pairs of piece n with piece n if it's cut,
   and otherwise whole. Each pair has its piece number, neighbors and whitespace, and its paragraph's
   number and client. The report gives a reason for a paragraph exactly when it stays whole. The others
   get a row only with `--report-all`.
-- *Combining.* Pairs share an entry exactly when they're identical and have the same client. Work
-  with no client is never combined, and no occurrence is lost or repeated.
+- *Combining.* Sentence pairs share an entry exactly when they're written identically and have the
+  same client, and so do whole paragraphs. Work with no client is never combined, and no occurrence is
+  lost or repeated.
 - *Export.* Each entry is written once, with its client, its text in each language, its places, and
-  its paragraphs' notes and properties, apart from those that the tool rewrites.
+  the notes and properties that were kept from each `<tu>`.
 - *Files.* Only `--report` and `--out` are written, in that order, and only after each input was found
   to be neither of them. The pairs are never saved over the report. This assumes that nobody moves
   the files during a run.
 
 **Checked on every paragraph:** its tags balance once the strays are set aside. A pair that you didn't
-cut is one sentence to one, or one to two, its lengths are within the limit, and its numbers don't
-disagree.
+cut is one sentence to one, or one to two, and its lengths aren't far apart. If both sides have
+numbers, they share at least one, though the others may differ.
 
 **Where the proofs stop.** They don't rule out a panic. All of this is only tested:
 - Decoding and parsing the XML, finding each `<tu>`, and turning inline elements into tags. That each
@@ -143,21 +143,25 @@ disagree.
 - Which language is the source, how a property's type is matched, and which become `x-former-client`.
   That `--client-property` reaches the rule for clients, and that a paragraph inherits from its own
   file's header and then from `--client`.
+- That all of a `<tu>`'s notes and properties are kept, but for an old `x-occurrence` and those that
+  the new `x-client` replaces. That a `<tuv>`'s own notes and properties are written.
 - Splitting and trimming a renaming, and that only bad ones are refused. That they reach the rule for
   clients, that they leave a paragraph's text and the usual ratio of lengths alone, and that their
   count is printed.
 - Finding sentence ends, including initials, lists, capitals and footnote marks. Measuring lengths,
   finding numbers and names, choosing an alignment, and the other reasons for keeping a paragraph
-  whole.
+  whole. That a repeated paragraph is cut alike each time.
 - Reading the cuts: their CSV, which rows are refused, what counts as the same wording, and counting
-  the characters before a mark. Which side of a mark gets whitespace, a tag, a placeholder or a `'`.
-  That every row is read and reaches the paragraphs, that `--cuts` leaves the usual ratio of lengths
-  alone, and that each unused row is printed. The marks that `--report-all` shows.
-- That a pair of tags with no text between them is kept, if it's a bookmark or a footnote. The `x`
-  numbers. The text and tags inside a tag's code, as in a footnote, where an `i` that the archive used
-  twice may still be used twice.
-- How an element, a place or a report's row is spelled as XML, JSON or CSV. The header, the
-  attributes, namespaces, each language's own notes, and the file name and line that are recorded.
+  the characters before a mark. That every row is read and reaches the paragraphs, and that each
+  unused row is printed.
+- Which side of a mark gets whitespace, a tag, a placeholder or a `'`. That `--cuts` leaves the usual
+  ratio of lengths alone. The marks that `--report-all` shows.
+- That a pair of tags with no text between them is kept, if it's a bookmark or a footnote. The text and
+  tags inside a tag's code, as in a footnote, where an `i` that the archive used twice may still be
+  used twice.
+- The tags' `x` numbers, and that a repeated pair's tags are numbered alike, so that it's combined.
+- That the outputs are well-formed XML, JSON and CSV. The header, namespaces and attributes, including
+  the `xml:lang` of each text. The file name and line that are recorded.
 - That every entry and row then reaches its file, and that a crash never leaves half a file of pairs.
 
 test/rejoin.py checks the rules again on the written files, with independent parsers. It draws several
