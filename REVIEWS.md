@@ -97,3 +97,112 @@ Each of these was seen, and none is reported. They're known gaps, or look delibe
 - **A `<header>` that stands after the `<body>` is ignored,** and not refused. Its client is lost, and
   the work goes to `--client`.
 - **`sr-Latn.txt` isn't read for `sr-Latn-RS`,** though `sr.txt` is.
+
+## 2027-01-08, second review, at 74a12f3
+
+This one looked where the first didn't. The code is the same, so the first one's bugs still stand.
+
+**Tried, with no bug found.** Paragraphs of 3 to 200 sentences with a known alignment, a tenth of them
+split or joined: none of 2,980 was paired wrongly, though 25 of the 30 longest stayed whole. 10,000
+archives in one run, 100,000 repeats of a paragraph, lists of 50,000 abbreviations, and a tag of 100 KB
+across 100 sentences: each run took under 3 seconds. Broken quotes, short rows and row numbers in the
+cuts. Archives from pipes, file names that aren't UTF-8, and a private output's permissions.
+
+### Bugs, worst first
+
+Each input is one `<tu>`, from English to German with example/abbreviations, unless it says otherwise.
+`||` stands for a cut. Each run exits with 0, and the report is empty.
+
+**1. If `--cuts` is given twice, the first file is silently ignored, and can be overwritten.**
+
+    Dogs stay free. So do cats.
+    Katzen sind frei. Hunde auch.
+
+Run with `--cuts a.csv --cuts b.csv`, where a.csv decides this paragraph as `whole`, and b.csv has only
+a header. Somebody who edits the report in two sittings has two such files.
+- Right: the paragraph stays whole, or the second option is refused. Rule 13 says that no decision is
+  dropped silently.
+- Got: "Dogs stay free." is paired with "Katzen sind frei.", and the summary says "Decisions not used: 0".
+- With `--report a.csv` as well, the new report replaces a.csv, and its decisions are gone. That's against
+  rule 6, and it's refused when a.csv is the only `--cuts`.
+- `--client-property` loses its first value in the same way. Take two like paragraphs whose `Customer`
+  properties are Acme and Bolt, and run with `--client-property Customer --client-property Kunde --client
+  Misc`. They're combined in one entry, as Misc's, against rules 4 and 8.
+
+**2. Different numbers pass for the same if they have a zero in common, or differ only in zeros.**
+
+    Welcome to the hotel. Breakfast costs 12.00 euros.
+    Willkommen im Hotel. Das Parken kostet 30,00 Euro.
+
+- Right: whole and reported, as it is with "12 euros" and "30 Euro". By NOTES.md a paragraph stays whole
+  "if a pair has numbers on both sides and none in common", and README.md calls that checked on every
+  paragraph. The first review's gap needs a number that's really shared, and there's none here.
+- Got: two pairs, with the breakfast's price translated as that of parking.
+- The same with "Breakfast starts at 7:00." and "Die Bar schließt um 23:00.", so the check misses any two
+  round prices or full hours.
+- "Take 0.5 mg a day." is paired with "Nehmen Sie täglich 0,8 mg.", though 5 against 8 is reported. So
+  are 0.05 with 0,5, 1.5 with 1,05, and 0.005 with 5.
+
+**3. A listed abbreviation ends a sentence if the text has its accent as a separate character.**
+
+    Použijte díl č. 5 pro víko.
+    Použite diel č. 5 pre veko.
+
+This is Czech to Slovak, with `č. #` in both lists as it's typed (U+010D). The archive has `c` and U+030C,
+as text that was copied from a PDF may. The two look the same.
+- Right: one pair, as with U+010D in the archive. "A listed abbreviation never ends a sentence", and an
+  initial is already known in both spellings.
+- Got: `Použijte díl č. ||5 pro víko.`, and the same in Slovak.
+- The same in capitals, against rule 9: `VIZ PŘÍL. ||5 PRO VÍKO.` and `POZRI PRÍL. ||5 PRE VEKO.`, with
+  `příl.` and `príl.` listed.
+- With German's `#. März`, "We met on 3 March. Sales rose a lot." and "Wir trafen uns am 3. März. Der
+  Umsatz stieg stark." stay whole, as "another alignment is nearly as good". That one is reported.
+
+**4. In capitals, a word's last letter after an apostrophe hides a sentence's end.**
+
+    THE RISK IS THE BUYER'S. NO REFUNDS ARE GIVEN.
+    DAS RISIKO TRÄGT DER KÄUFER. ES GIBT KEINE ERSTATTUNG.
+
+- Right: two pairs, as in lower case or with "BUYERS.". That S is part of a word, and not "a lone
+  capital", so rule 7 applies. README.md doesn't list an apostrophe among the signs that join, but nor
+  does it name this as a limit.
+- Got: one pair that holds both sentences. The same with `’`, and with "CAN'T."
+
+**5. A listed abbreviation that starts with i isn't matched with Turkish's capital İ.**
+
+    Raporu İnş. Müh. Ali Kaya yazdı.
+    Hesabatı İnş. Müh. Ali Kaya yazdı.
+
+This is Turkish to Azerbaijani, with `inş.` and `müh.` in both lists.
+- Right: one pair, as with "inş." or "İNŞ. MÜH. ALİ". By NOTES.md it matches "with a capital first letter".
+- Got: `Raporu İnş. ||Müh. Ali Kaya yazdı.`, and the same in the target.
+
+### For the owner to decide
+
+Each of these was seen, and none is reported. They're known gaps, look deliberate, or need a slip.
+- **Formatting that's stored as placeholders or as text is cut apart.** `<ph>&lt;b&gt;</ph>Never touch
+  the base. ||It gets hot.<ph>&lt;/b&gt;</ph>` leaves one piece with a `<b>` and the other with its
+  `</b>`. So does plain-text HTML. If your old tool stored tags that way, SPEC.md's promise of balanced
+  tags doesn't hold for your archive. Should such paragraphs stay whole?
+- **Tags that are told apart only by their `i` can change places.** With no `x` and no code,
+  `<bpt i="1"/>red… <bpt i="2"/>car…` and `<bpt i="2"/>voiture… <bpt i="1"/>rouge…` come out with 1 on
+  "red" and on "voiture". TMX links languages by `x`, but here the only link is lost.
+- **`--out` replaces an archive that isn't an input of that run.** If its name is forgotten, as in
+  `-o old/*.tmx`, the first archive is overwritten with the others' pairs. Should it replace only a file
+  that this command wrote?
+- **Feeding the pairs in again drops their places,** as one might when adding a year's work. Each
+  `x-occurrence` then names the pairs' file, with no neighbors, and a combined pair has just one.
+- **A placeholder can land in the wrong piece, and a mark can't always move it.** One with spaces on both
+  sides goes to the later piece: marking `Name: <ph/> ||Address: <ph/>` gives "Name:" and
+  `<ph/> Address: <ph/>`. After `。` it goes to the earlier one, so from Japanese to Chinese,
+  `保存します。<ph>{0}</ph>||は削除されます。` takes a sentence's subject from it. TMX's `assoc` is ignored.
+- **The report and the neighbors show nothing for a placeholder.** `Open the<ph>&lt;br/&gt;</ph>lid of
+  <ph>{0}</ph>.` reads "Open thelid of ." there.
+- **A mark with a space before it goes to the next sentence.** `It was sold in 1990. ||[3] The buyer is
+  unknown. ||[4]` gives the second sentence the first one's source, and makes a pair of "[4]". An emoji
+  after a stop moves likewise.
+- **More cuts that leave fragments as pairs:** the range `10 … ||40 °C`, the omission `the law [...]
+  ||Germany passed`, `500 (!) ||Euros` and `Yahoo! ||Mail`. The lists cover only periods, so these can be
+  mended only by hand.
+- **A `<tu>` inside a `<tu>` isn't refused.** It's not counted, cut or reported, and is copied into every
+  entry of the outer one, even if it's another client's.
