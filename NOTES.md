@@ -1,9 +1,7 @@
 # Notes
 
 ## Open questions
-- **Should a renamed client's old name stay in the pairs?** We assume so where the paragraph itself
-  gave it, since rule 8 says that no client's name on a paragraph is lost. It's kept as
-  `x-former-client`. An old name that came only from the header or `--client` isn't kept.
+None.
 
 ## Rules that must always hold
 1. Joining a paragraph's pieces gives me back its exact wording, in both languages.
@@ -82,6 +80,8 @@
 - A `client` property that `--client-property` overrules keeps its type, beside the new `x-client`.
 - Renaming comes after a paragraph's client is decided. So one that names both OLD and NEW at the
   deciding step still has no client, and an OLD that was overruled is passed on as it's spelled.
+- A renamed client's old name stays in the pairs, as `x-former-client`, where the paragraph itself gave
+  it. One that came only from the header or `--client` isn't kept.
 - In a renamed paragraph's `<tuv>`, an `x-client` that names OLD becomes `x-former-client`. Properties
   of other types stay as they are there.
 - `--rename-client A=A` is refused, since A is both an OLD and a NEW.
