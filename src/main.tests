@@ -552,6 +552,39 @@ test "the cuts are never an output" with scenarios {
   })
 }
 
+test "a second --cuts doesn't replace the first, or let it be overwritten" with scenarios {
+  with_tool(() => {
+    write_file("report.csv", "{columns}\n{office_cut}\n")
+    write_file("b.csv", columns)
+    expect run_command("{command} --cuts report.csv --cuts b.csv")
+      == refusal(2, "--cuts was given twice (see --help)")
+    expect read_file("report.csv") == "{columns}\n{office_cut}\n" and read_file("out.tmx") is none
+  })
+}
+
+test "an option that takes one value is refused if it's given twice, however it's spelled"
+    with scenarios {
+  with_tool(() => {
+    write_file("cuts.csv", columns)
+    for (name, options) in [
+      ("--abbreviations", "-a lists"),
+      ("--abbreviations", "--abbreviations lists"),
+      ("--out", "-oother"),
+      ("--out", "--out=out.tmx"),
+      ("--report", "-r other"),
+      ("--report", "--report other"),
+      ("--cuts", "--cuts cuts.csv --cuts=cuts.csv"),
+      ("--client", "--client Acme --client Bolt"),
+      ("--client-property", "--client-property Customer --client-property Kunde --client Misc"),
+    ] {
+      expect run_command("{command} {options}") == refusal(2, "{name} was given twice (see --help)")
+    }
+
+    expect ["out.tmx", "report.csv", "other"].all(name => read_file(name) is none)
+    expect run_command("{command} --report-all --report-all").exit_code == 0
+  })
+}
+
 const to_acme = "--rename-client 'ACME GmbH=Acme'"
 
 // An archive that has `lid` once for each of these clients. A blank one names nobody.
