@@ -26,6 +26,7 @@ None.
 13. No decision is dropped silently: it's carried out, or I'm told its row.
 14. Work whose client isn't an OLD of `--rename-client` keeps its client.
 15. Renaming never changes where a paragraph is cut.
+16. No value that I give for an option is silently dropped.
 
 ## Other rules that a user would notice
 - Archives and pairs are TMX.

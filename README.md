@@ -17,6 +17,9 @@ paragraphs in the report, 1 for a damaged input, 2 for a wrong option or a file 
 and 3 if an output couldn't be written. An archive of 200,000 paragraphs (145 MB) takes about 25
 seconds and 900 MB of memory, or 1 GB with a decision for each of them.
 
+An option that takes a value may be given only once, except for `--rename-client`. If it's repeated,
+even with the same value, the command names it, exits with 2 and writes nothing.
+
 **Abbreviations.** The folder needs a list for each language, such as `de.txt`, which may be empty.
 `de-CH.txt` adds to it for that region. Write one abbreviation on each line, with all its periods.
 `#` stands for any number, so `No. #` covers "No. 5" but not a plain "No.", and `#. März` covers a
