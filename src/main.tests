@@ -389,6 +389,43 @@ test "--report-all lists the paragraphs that became pairs too, and changes nothi
   })
 }
 
+test "numbers that have only zeros in common are different" with scenarios {
+  paragraphs: List<(Str, Str)> = [
+    (
+      "Welcome to the hotel. Breakfast costs 12.00 euros.",
+      "Willkommen im Hotel. Das Parken kostet 30,00 Euro.",
+    ),
+    (
+      "Welcome to the hotel. Breakfast starts at 7:00.",
+      "Willkommen im Hotel. Die Bar schließt um 23:00.",
+    ),
+    ("Shake the bottle. Take 0.5 mg a day.", "Flasche schütteln. Nehmen Sie täglich 0,8 mg."),
+    ("Shake the bottle. Take 0.05 mg a day.", "Flasche schütteln. Nehmen Sie täglich 0,5 mg."),
+  ]
+  with_tool(() => {
+    write_archive(paragraphs)
+    expect run_command(command).exit_code == 0
+    expect reported() == paragraphs.map(((en, de)) => "{different_numbers}/{en}/{de}/")
+  })
+}
+
+test "a price, a time or a date may be written differently in the translation" with scenarios {
+  welcome: (Str, Str) = ("Welcome to the hotel.", "Willkommen im Hotel.")
+  with_tool(() => {
+    for pair in [
+      ("Breakfast costs 12.00 euros.", "Das Frühstück kostet 12 Euro."),
+      ("A stamp costs 0.50 euros.", "Eine Marke kostet 0,5 Euro."),
+      ("The suite costs 1,500 euros.", "Die Suite kostet 1500 Euro."),
+      ("The bar opens at 7:30.", "Die Bar öffnet um 07.30 Uhr."),
+      ("The bar opens at 7:30.", "Le bar ouvre à 7 h 30."),
+      ("The bar opens at 7:00 pm.", "Die Bar öffnet um 19:00 Uhr."),
+      ("On 3 May the pool is closed.", "Am 03.05. ist das Bad geschlossen."),
+    ] {
+      check_pairs([[welcome, pair]])
+    }
+  })
+}
+
 const office = (
   "The office closes at 5 p.m. on Fridays. Please call ahead.",
   "Das Büro schließt freitags um 17 Uhr. Bitte rufen Sie vorher an.",
