@@ -27,6 +27,7 @@ None.
 14. Work whose client isn't an OLD of `--rename-client` keeps its client.
 15. Renaming never changes where a paragraph is cut.
 16. No value that I give for an option is silently dropped.
+17. Two numbers never count as the same just because both have a part that's all zeros.
 
 ## Other rules that a user would notice
 - Archives and pairs are TMX.
@@ -62,6 +63,9 @@ None.
 - A paragraph stays whole if its best alignment needs anything but one to one or one to two, if a
   pair's lengths are far apart, if a pair has numbers on both sides and none in common, if a shared
   number, name or tag never meets its counterpart, or if another alignment is nearly as good.
+- A number's parts are joined by any one character with no spaces, or by an `h` with spaces. Several
+  zeros belong to the number before them, whatever stands between. Any other 0 is a number of its own,
+  so "0 to 40" and "0 bis 104" share one, but "0–40" and "0–104" don't. 12:00 am also counts as 0 and 24.
 - A paragraph also stays whole if a side has only whitespace, tags and invisible characters, if it
   hasn't exactly two `<tuv>`s, or if it has an `<it>` or a `<ut>`, even in a footnote. A paragraph of
   one sentence is judged like any other.

@@ -46,6 +46,17 @@ they weren't there, and the lists still win. Tagged digits straight after a digi
 "3.**50** Euro", are no mark. That's the rule's limit: a raised mark after "in 1990." is unseen, and
 hides the sentence's end.
 
+**Numbers.** If a sentence and its translation both have numbers, they need one in common, or the
+paragraph stays whole. A price, a time or a date is compared by its parts, and a part that's all zeros
+doesn't count unless there's no other. So 12.00 matches 12 but not 30,00, 7:30 matches 07.30 and 7 h 30,
+and 3 May matches 03.05. Thousands, as in 1,500, are one part. So is a fraction below 1, so 0.50 matches
+0,5 and .5, but not 0,05 or 0,8. A time with minutes and "pm" also counts as its hour on the 24-hour
+clock, so 7:00 pm matches 19:00.
+
+The rule has its limit: one part in common is enough, since the digits could be a date. So 12.50 still
+passes for 12,80 or 30,50, and 1.5 for 2,05. And a time that's written 0.30 is taken for a fraction, so
+it doesn't match 0:30. Nor does "7 pm" match 19:00.
+
 **Clients.** A paragraph's client is its `<prop type="x-client">` or `type="client"`, in its `<tu>` or
 in one of its `<tuv>`s, or else the header's, or else `--client NAME`. If your old tool used another
 type, give `--client-property TYPE`. The first of these that names anybody then decides: the

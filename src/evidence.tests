@@ -85,6 +85,30 @@ test "a full hour with am or pm is that hour on either clock, and no other" {
     == hours.filter(other => other == shown or other % 24 == hour)
 }
 
+test "a fraction is found among other numbers, and a 0 by itself is a number" {
+  expect anchors(each("0.5–0.8", "0,50/0,80", "from .5 to .8", "0.5x0.8"))
+    == Set.of([Anchor.number("0.5"), :number("0.8")])
+  expect anchors(each("0 to 40", "0 – 40", "0, 40")) == Set.of([Anchor.number("0"), :number("40")])
+  expect anchors(each("no.5", "...5", "(see).5", "0:05", "00.05")) == anchors("5")
+  expect not share_a_number("0.000 001", "0,000 002")
+}
+
+test "zeros aren't shared, whatever joins them to the rest of a number" {
+  end = each("-0", "'0", "/0", " : 00", "<1/>000", " ч. 00")
+  expect not share_a_number("7{end}", "23{end}")
+}
+
+test "pm belongs to the time before it, and only to its hour" {
+  expect anchors(each("7:05-9:05 pm", "7:05–9:05<1/>P.M.", "7.05 to 9:05:00 pm"))
+      .filter(anchor => anchor is :number(_))
+    == anchors("7, 9, 5, 21")
+}
+
+test "the rule for numbers has its limits" {
+  expect share_a_number("12.50", each("12,80", "30,50")) and share_a_number("1.5", "2,05")
+  expect not share_a_number("0.30", "0:30") and not share_a_number("7 pm", "19:00")
+}
+
 test "a name is the same whatever its accents" {
   expect anchors("In Zürich, the EU") == Set.of([Anchor.name("zurich"), :name("eu")])
 }
