@@ -296,6 +296,32 @@ test "capitals before a word with a small letter are no abbreviation" with scena
   with_tool(() => check_pairs([pairs], list: "ca.\n"))
 }
 
+const nbsp = "<ph>&amp;nbsp;</ph>"
+
+test "a listed abbreviation doesn't end a sentence at a placeholder" with scenarios {
+  field = `<ph>{REF}</ph>`
+  with_tool(
+    () => check_pairs(
+      [
+        [
+          (
+            "Use spare part No.{nbsp}5 for the lid.",
+            "Nehmen Sie Ersatzteil Nr.{nbsp}5 für den Deckel.",
+          ),
+        ],
+        [("USE PART NO.{nbsp}5 FOR THE LID.", "NEHMEN SIE TEIL NR.{nbsp}5 FÜR DEN DECKEL.")],
+        [
+          (
+            "As shown in Fig. {field}3, the lid is open.",
+            "Wie in Abb. {field}3 gezeigt, ist der Deckel offen.",
+          ),
+        ],
+      ],
+      list: "No. #\nFig. #\nNr. #\nAbb. #\n",
+    )
+  )
+}
+
 // Text in a pair of tags that has this number.
 fn tagged(number: Int, code: Str, text: Str) -> Text {
   begin = "<bpt i=\"{number}\" x=\"{number}\">&lt;{code}&gt;</bpt>"
