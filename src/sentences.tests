@@ -423,6 +423,38 @@ test "footnote marks stay with the sentence before, and move no sentence's end" 
   expect cuts_in(marked) == expected
 }
 
+test "an abbreviation matches across placeholders just where it does across spaces" (seed: u64) {
+  var rng = random.new(seed)
+  listed = "Dr.\nNo. #\n#. März\nz. Zt.\net al.\nop. cit.\nDipl.-Ing.\nRef. [#]\nA. Turing"
+  for (written, is_listed) in [
+    ("Dr._Lee", true),
+    ("Dr_._Lee", true),
+    ("No._5", true),
+    ("NO._5_TEN", true),
+    ("3._März", true),
+    ("3_._MÄRZ", true),
+    ("z._Zt._Zehn", true),
+    ("Lee_et_al._Ten", true),
+    ("OP._CIT._TEN", true),
+    ("Dipl._-_Ing._Meier", true),
+    ("Ref._[_1_]_Ten", true),
+    ("1950 A._Turing", true),
+    ("No._Ten", false),
+    ("3._Mai", false),
+    ("Lee_al._Ten", false),
+    ("OP._CIT._Ten", false),
+  ] {
+    var text = "SEE"
+    for part in written.split('_') {
+      text += pick(edit rng, [" ", "<1/>", " <1/>", "<1/> ", "<1/><2/>", "<3><1/> </3>\n<2/>"])
+        + part
+    }
+
+    expect (text, pieces_of("{text} now. Go.", listed).size)
+      == (text, if is_listed { 2 } else { 3 })
+  }
+}
+
 test "other numbers after a stop are no marks" {
   after =
     each("1", "[]", "[a]", "[1a]", "[ 1]", "[1,]", "[-1]", "[1", "[1.5]", "<1>1 </1>", "<1></1>1")
