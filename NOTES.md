@@ -28,6 +28,8 @@ None.
 15. Renaming never changes where a paragraph is cut.
 16. No value that I give for an option is silently dropped.
 17. Two numbers never count as the same just because both have a part that's all zeros.
+18. A placeholder in place of a space never lets a listed abbreviation end a sentence, unless I cut
+    there.
 
 ## Other rules that a user would notice
 - Archives and pairs are TMX.

@@ -23,7 +23,8 @@ even with the same value, the command names it, exits with 2 and writes nothing.
 **Abbreviations.** The folder needs a list for each language, such as `de.txt`, which may be empty.
 `de-CH.txt` adds to it for that region. Write one abbreviation on each line, with all its periods.
 `#` stands for any number, so `No. #` covers "No. 5" but not a plain "No.", and `#. März` covers a
-German date. Lines that start with `//` are comments.
+German date. Lines that start with `//` are comments. An abbreviation matches across a placeholder
+(`<ph>`) wherever it does across a space, even if that placeholder is a line break.
 
 An abbreviation also matches when it's written wholly in capitals, as in "APPROX. 10" or "FIG. 3",
 unless the word after its period has a lower-case letter. So with `ca.` listed, "San Jose, CA. The

@@ -62,7 +62,7 @@ fn Capitals.spell(self, word: Str) -> Text {
 
 // Whether the period at this position is part of an abbreviation.
 pub fn Abbreviations.covers(self, words: [Word], period: Size) -> Bool {
-  before = words.get(period - 1) else return false
+  before = words[previous_word(words, period) else return false]
   @has_pattern(before.text, words, period)
     or (before.kind == :digits and @has_pattern(any_number, words, period))
 }
@@ -73,16 +73,33 @@ fn Abbreviations.has_pattern(self, key: Str, words: [Word], period: Size) -> Boo
 }
 
 fn Pattern.matches(self, words: [Word], period: Size) -> Bool {
-  start = period - @period
-  if start < 0 or start + @words.size > words.size { return false }
-  for index, expected in @words {
-    word = words[start + index]
-    is_match = word.text == expected or (expected == any_number and word.kind == :digits)
-    if not is_match { return false }
+  if period < @period or period - @period + @words.size > words.size { return false }
+  var first = period, last = period
+  for _, expected in reverse @words[..@period] {
+    first = previous_word(words, first) else return false
+    if not is_match(words[first], expected) { return false }
+  }
+
+  for expected in @words[@period + 1..] {
+    last = next_word(words, last) else return false
+    if not is_match(words[last], expected) { return false }
   }
 
   // Capitals may be a word of their own, as in "San Jose, CA. The staff".
-  not (@is_in_capitals and has_small_letter_after(words, period, start + @words.size))
+  not (@is_in_capitals and has_small_letter_after(words, period, last + 1))
+}
+
+fn is_match(word: Word, expected: Str) -> Bool {
+  word.text == expected or (expected == any_number and word.kind == :digits)
+}
+
+// These two pass over placeholders, which may stand for spaces.
+fn previous_word(words: [Word], at: Size) -> Size? {
+  words[..at].find_last_where(word => word.kind != :placeholder)
+}
+
+fn next_word(words: [Word], at: Size) -> Size? {
+  at + 1 + try words[at + 1..].find_where(word => word.kind != :placeholder)
 }
 
 // Whether the word or number after the period has a lower-case letter. A footnote mark doesn't
