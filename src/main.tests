@@ -297,6 +297,7 @@ test "capitals before a word with a small letter are no abbreviation" with scena
 }
 
 const nbsp = "<ph>&amp;nbsp;</ph>"
+const br = `<ph type="lb">&lt;br/&gt;</ph>`
 
 test "a listed abbreviation doesn't end a sentence at a placeholder" with scenarios {
   field = `<ph>{REF}</ph>`
@@ -415,6 +416,31 @@ test "--report-all lists the paragraphs that became pairs too, and changes nothi
   })
 }
 
+test "a step's number or a fraction opens its sentence after a line-break tag" with scenarios {
+  with_tool(() => {
+    write_archive([
+      (
+        "① Open the lid.{br}② Fill the tank with water.{br}③ Close it.",
+        "① Deckel öffnen.{br}② Tank mit Wasser füllen.{br}③ Schließen.",
+      ),
+      (
+        "Stir the sauce well.{br}½ Teaspoon of salt is enough.",
+        "Die Soße gut umrühren.{br}½ Teelöffel Salz genügt.",
+      ),
+      ("③ Close it.", "③ Schließen."),
+      ("½ Teaspoon of salt is enough.", "½ Teelöffel Salz genügt."),
+    ])
+    expect run_command(command).stderr.contains("Repeats combined: 2\n")
+    expect segments().chunks(2).map(pair => pair[0]) == [
+      "① Open the lid.{br}",
+      "② Fill the tank with water.{br}",
+      "③ Close it.",
+      "Stir the sauce well.{br}",
+      "½ Teaspoon of salt is enough.",
+    ]
+  })
+}
+
 test "numbers that have only zeros in common are different" with scenarios {
   paragraphs: List<(Str, Str)> = [
     (
@@ -517,7 +543,6 @@ test "a row decides each paragraph with its wording, and its pairs are combined"
 }
 
 test "formatting is carried across a mark, and a line break ends its piece" with scenarios {
-  br = `<ph type="lb">&lt;br/&gt;</ph>`
   warnings = (
     "Warning: hot surface; ||warning: sharp edge",
     "Achtung: heiße Fläche; ||Achtung: scharfe Kante",
