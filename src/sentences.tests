@@ -198,6 +198,25 @@ test "no mark before its first word hides a sentence's start, except one that go
   expect hiding == [',', ':', ';', '،', '、', '，']
 }
 
+// A placeholder may also be formatting, which a stop or a closing quote or bracket can follow.
+fn could_close(c: Char) -> Bool {
+  is_terminal(c)
+    or c is '…' | '\u{37e}'
+    or unicode.category(c) is :close_punctuation | :final_punctuation
+}
+
+test "whatever else opens a sentence after a line break does so after a placeholder" {
+  firsts =
+    chars_with(each("Number", "Punctuation", "Symbol")).filter(c => c != '<' and not could_close(c))
+  (before, after) = each(("One.", " Two"), ("One.”¹", "Two"), ("好。", "好"))
+  moved = firsts.filter(first => {
+    split("{before}<1/>{first}{after}", "")
+      != split("{before}\n{first}{after}", "").replace("\n", "<1/>").replace("|", "<1/>|")
+  })
+
+  expect moved.first_items(5) == []
+}
+
 test "a semicolon or a wide period ends a sentence only in the script that uses it so" {
   check("It rains; We stay.|Take the angle α; Then go.")
   check("約翰．甘迺迪は３．５キロ歩いた。|Ｊ．Ｓ．バッハです。")
