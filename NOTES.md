@@ -58,6 +58,8 @@ None.
 - A raised mark isn't seen if its tags also cover the space after it, so it hides the sentence's end.
   So do two raised marks with a plain comma between them.
 - After `。`, a `①` or a straight `"` goes with the sentence before, even if it opens a list or a quote.
+- A placeholder that touches a stop ends the earlier piece. A `½`, `②` or `¹` straight after it opens the
+  next sentence, as after a line break, even if that placeholder is only formatting.
 - Tagged digits after a listed abbreviation are an ordinary number, so "approx.**230** V." can end a
   sentence. A mark's digits count among the numbers that the alignment goes by.
 - Length alone can be convincing. So two sentences of like length that changed places, and share no

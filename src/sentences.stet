@@ -196,9 +196,13 @@ fn is_trailing(words: [Word], at: Size, is_unspaced: Bool) -> Bool {
   if word.follows_space { return word.text is "»" | "›" and is_parted(words, at + 1) }
   c = word.first_char() else return word.kind == :placeholder
   match unicode.category(c) {
-    :close_punctuation | :final_punctuation | :other_number => true
-    :initial_punctuation => not is_unspaced and words[at - 1].kind != :placeholder
-    else => c is '"' | '\'' | '*' and words[at - 1].kind != :placeholder
+    :close_punctuation | :final_punctuation => true
+
+    // The rest could open a line, and a placeholder may be a line break.
+    _ if words[at - 1].kind == :placeholder => false
+    :other_number => true
+    :initial_punctuation => not is_unspaced
+    else => c is '"' | '\'' | '*'
   }
 }
 

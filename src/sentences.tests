@@ -205,13 +205,18 @@ fn could_close(c: Char) -> Bool {
     or unicode.category(c) is :close_punctuation | :final_punctuation
 }
 
+fn last_sentence(text: Str) -> Text {
+  pieces = pieces_of(text, "")
+  shown(pieces[pieces.size - 1].body.tokens)
+}
+
 test "whatever else opens a sentence after a line break does so after a placeholder" {
   firsts =
     chars_with(each("Number", "Punctuation", "Symbol")).filter(c => c != '<' and not could_close(c))
   (before, after) = each(("One.", " Two"), ("One.”¹", "Two"), ("好。", "好"))
   moved = firsts.filter(first => {
-    split("{before}<1/>{first}{after}", "")
-      != split("{before}\n{first}{after}", "").replace("\n", "<1/>").replace("|", "<1/>|")
+    last_sentence("{before}<1/>{first}{after}")
+      != last_sentence("{before}\n{first}{after}").replace("\n", "<1/>")
   })
 
   expect moved.first_items(5) == []
