@@ -441,6 +441,38 @@ test "a step's number or a fraction opens its sentence after a line-break tag" w
   })
 }
 
+test "French's closing quote stays with its sentence, and German's opening one with the next"
+    with scenarios {
+  (left, quitted) = ("Then he left the room.", "Puis il a quitté la pièce.")
+  with_tool(() => {
+    write_file("lists/fr.txt", "")
+    french = archive_of([
+      unit("Acme", "(He said: “Go home.”) {left}", "(Il a dit : « Rentre. ») {quitted}"),
+      unit("Acme", "He said: “Go home.”* {left}", "Il a dit : « Rentre. »* {quitted}"),
+      unit("Acme", "He said: “Go home.”¹ {left}", "Il a dit : « Rentre. »¹ {quitted}"),
+      unit("Acme", "He said: “Go home.”{br}{left}", "Il a dit : « Rentre. »{br}{quitted}"),
+    ])
+    write_file("french.tmx", french.replace(`"de"`, `"fr"`))
+    write_archive([
+      (
+        "He stood at the door. “I am here,” she said.",
+        "Er stand an der Tür. »Ich bin hier«, sagte sie.",
+      ),
+    ])
+    expect run_command("{command} french.tmx").exit_code == 0
+    expect segments().chunks(2).map(pair => pair[1]) == [
+      "Er stand an der Tür.",
+      "»Ich bin hier«, sagte sie.",
+      "(Il a dit : « Rentre. »)",
+      quitted,
+      "Il a dit : « Rentre. »*",
+      "Il a dit : « Rentre. »¹",
+      "Il a dit : « Rentre. »{br}",
+    ]
+    expect written_properties()[3] == "x-client=Acme * * * *"
+  })
+}
+
 test "numbers that have only zeros in common are different" with scenarios {
   paragraphs: List<(Str, Str)> = [
     (
