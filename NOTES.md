@@ -53,8 +53,10 @@ None.
   after its period is the next run of letters or the next number, past any punctuation, so "FIG. 3a"
   isn't cut. A ß is a lower-case letter there, even in "GRÖßE".
 - A footnote mark may have any script's digits, and wide brackets. It may also touch a `*` or a `¹`
-  that hangs on the stop, but not a placeholder, which may be a line break. A `»` with a space before
-  it and a mark after it is a closing quote only if the paragraph has opened one with `«`.
+  that hangs on the stop, but not a placeholder, which may be a line break.
+- A `»` with a space before it closes a quote if a space follows, and opens one if it touches a letter.
+  If it touches anything else, it closes one if the paragraph has opened one with `«`. Failing that, it
+  has to be the paragraph's last `«` or `»`, and touch a `)`, a `]`, a `*`, a `¹` or a placeholder.
 - A raised mark isn't seen if its tags also cover the space after it, so it hides the sentence's end.
   So do two raised marks with a plain comma between them.
 - After `。`, a `①` or a straight `"` goes with the sentence before, even if it opens a list or a quote.

@@ -3,6 +3,7 @@ import unicode
 import ./abbreviations { Abbreviations }
 import ./lists
 import ./marks
+import ./quotes
 import ./segment { Token }
 import ./words { Word, is_parted, words_of }
 
@@ -41,10 +42,13 @@ fn ends_in(text: Str, script: unicode.Script) -> Bool {
   text.char_list().last() is some(c) and unicode.script(c) == script
 }
 
-// Reads the words, and finds the footnote marks that touch a stop or what hangs on it.
+// Reads the words, and finds the ends of French quotes, and the footnote marks that touch a stop or
+// what hangs on it.
 pub fn words_in(tokens: [Token]) -> List<Word> {
   var words = words_of(tokens), split_off = List<Word>()
-  var stop: Stop? = none, marks_end: Size = 0, open_quotes = 0
+  quotes.find_ends(edit words)
+
+  var stop: Stop? = none, marks_end: Size = 0
   for at in 0..words.size {
     if stop is not none and words[at].start >= marks_end and could_start_mark(words, at) {
       marks_end = marks.end_of(tokens, words[at - 1].end)
@@ -61,22 +65,12 @@ pub fn words_in(tokens: [Token]) -> List<Word> {
     } else if words[at].kind != :punctuation {
       stop = none
     } else {
-      // Before a mark, only the quotes so far can tell French's closing » from German's opening
-      // one.
-      is_closing = words[at].text is "»" | "›" and open_quotes > 0
-      open_quotes += french_quotes_opened_by(words[at].text)
-      is_hanging = stop is not none and (is_closing or is_trailing(words, at, stop == :unspaced))
+      is_hanging = stop is not none and is_trailing(words, at, stop == :unspaced)
       if not is_hanging { stop = stop_at(words, at) }
     }
   }
 
   if split_off.is_empty() { words } else { (words + split_off).sorted_by(word => word.start) }
-}
-
-table french_quotes_opened_by(text: Str) -> Int {
-  "«" or "‹" => 1
-  "»" or "›" => -1
-  else       => 0
 }
 
 // Digits straight after a digit and a period are decimals, even if they have tags of their own.
@@ -193,7 +187,11 @@ fn is_trailing(words: [Word], at: Size, is_unspaced: Bool) -> Bool {
   if stop_at(words, at) is not none { return not word.follows_space or is_parted(words, at + 1) }
 
   // French has a space before its closing quote. In German the same mark opens, and touches a word.
-  if word.follows_space { return word.text is "»" | "›" and is_parted(words, at + 1) }
+  if word.follows_space {
+    if word.text is "»" | "›" and is_parted(words, at + 1) { return true }
+    return word.ends_quote and words[at + 1].kind != :letters
+  }
+
   c = word.first_char() else return word.kind == :placeholder
   match unicode.category(c) {
     :close_punctuation | :final_punctuation => true

@@ -481,7 +481,9 @@ test "an abbreviation matches across placeholders just where it does across spac
 
 // Text that may stand before a quote, including quotes that belong to another paragraph.
 fn draw_before_quote(edit rng: Rng) -> Text {
-  pick(edit rng, ["", "Go. ", "« Oui. » ", "»Ja.« ", "Fin. » ", "Ende.« ", "» Suite. "])
+  pick(edit rng, [
+    "", "Go. ", "« Oui. » ", "»Ja.« ", "»Ja … « ", "Fin. » ", "Fin.») ", "Ende.« ", "» Suite. ",
+  ])
 }
 
 test "the spaces inside French quotes move no cut, whatever touches the closing one" (seed: u64) {
@@ -500,6 +502,15 @@ test "the spaces inside French quotes move no cut, whatever touches the closing 
 
   space = pick(edit rng, ["\u{a0}", "\u{202f}", "  "])
   expect split(text.replace("_", space)).replace(space, "") == split(text.replace("_", ""))
+}
+
+test "a French quote may have begun in an earlier paragraph" {
+  check("Rentre. »{each("", ")", "*", "¹", "⁴", ")[1]")}|Puis il part.")
+  expect split("Rentre. »<1/>Puis il part.") == "Rentre. »<1/>|Puis il part."
+}
+
+test "a » that touches a letter opens a quote, even if a « was never closed" {
+  check("« Zurück zur Liste.|Er ging.|»Ich bin hier«, sagte sie.")
 }
 
 test "German's opening quote starts a sentence, whatever touches it" (seed: u64) {
