@@ -635,6 +635,24 @@ test "a paragraph is kept whole by hand, and each row that decides nothing is na
   })
 }
 
+test "the report has a space for a line-break tag, and an old row without one still decides"
+    with scenarios {
+  with_tool(() => {
+    write_archive([
+      ("Unplug the device{br}Remove the cover", "Netzstecker ziehen{br}Abdeckung abnehmen"),
+      (lid.0.replace(". ", ".{br}"), lid.1.replace(". ", ".{br}")),
+    ])
+    old_row = "Unplug the deviceRemove the cover,Netzstecker ziehenAbdeckung abnehmen,whole"
+    outcome = run_with_cuts([columns, old_row], " --report-all")
+    expect outcome.exit_code == 0 and outcome.stderr.contains("decided by hand: 1\n")
+    expect reported() == [
+      "kept whole by hand/Unplug the device Remove the cover/Netzstecker ziehen Abdeckung abnehmen/",
+      "/Open the lid. ||Fill the tank./Öffnen Sie den Deckel. ||Füllen Sie den Tank./",
+    ]
+    expect segments()[2] == "Open the lid.{br}" and output().contains(`"previous":"Open the lid."`)
+  })
+}
+
 test "a blank paragraph keeps its reason, and wording with || can't be decided" with scenarios {
   with_tool(() => {
     write_archive([("Yes.", ""), ("a || b", "c || d")])
