@@ -171,6 +171,11 @@ fn has_unpaired(element: Element) -> Bool {
   element.name is "it" | "ut" or element.descendants().any(inner => inner.name is "it" | "ut")
 }
 
+// Whether the token stands for something, such as a line break, and isn't unpaired formatting.
+pub fn Formatted.is_placeholder(self, token: Token) -> Bool {
+  token is :placeholder(tag) and not (@tags.get(tag) is some(:alone(element)) and element.name is "it" | "ut")
+}
+
 // Cuts the text before each of these tokens.
 pub fn Formatted.cut(self, cuts: [Size]) -> List<Piece> { @segment.cut(cuts, @bare_footnotes()) }
 

@@ -93,7 +93,29 @@ test "a mark in the report stands after the whitespace at a cut, and tags aren't
   source = " <hi>Stop.\n Go.</hi><ph/>Run. "
   outcome = remodeled([unit("", source, "Halt. Los. Lauf."), unit("", "Yes.", "Ja.")], true)
   expect outcome.report.rows.map(row => row.texts.join("="))
-    == [" Stop.\n ||Go.||Run. =Halt. ||Los. ||Lauf.", "Yes.=Ja."]
+    == [" Stop.\n ||Go. ||Run. =Halt. ||Los. ||Lauf.", "Yes.=Ja."]
+}
+
+const in_gaps: List<Text> = [" ", "\u{a0}", "<ph/>", "<ph/>", "<hi></hi>", "<hi><ph>x</ph></hi>"]
+
+test "the report has a space for placeholders just where there's no other, cut or not" (
+  picks: List<u8>,
+) {
+  parts = picks.first_items(4).map(pick => in_gaps[pick % in_gaps.size])
+  (gap, spaces) = (parts.join(""), parts.filter(part => not part.starts_with("<")).join(""))
+  between = if spaces.is_empty() and gap.contains("<ph") { " " } else { copy spaces }
+  text = "{gap}好{gap}好。{gap}好。{gap}"
+  expected = "{spaces}好{between}好。{between}好。{spaces}"
+
+  [cut, whole] = remodeled([unit("", text, text), unit("", text, "")], true).report.rows
+    else panic("there are two rows")
+  expect whole.texts[0] == expected and cut.texts[0].replace("||", "") == expected
+  if spaces.is_empty() { expect cut.texts[0].contains("。{between}||好") }
+}
+
+test "an unpaired tag is no placeholder, so it doesn't part a word in the report" {
+  stray = each(`<bpt i="1">b</bpt>`, `<it pos="end">/b</it>`, "<ut>b</ut>")
+  expect remodeled([unit("", "Un{stray}plug it.", "Aus.")]).report.rows[0].texts[0] == "Unplug it."
 }
 
 test "a footnote whose tags cover only whitespace isn't lost" {

@@ -2,7 +2,8 @@
 import csv
 import ./archive { Paragraph }
 import ./cells
-import ./segment { Piece, plain_text, text_in }
+import ./inline { Formatted }
+import ./segment { Piece, Token, plain_text }
 import ./split { Split }
 
 pub data Row {
@@ -29,7 +30,22 @@ pub spec fn Row.locates(self, file: Str, paragraph: Paragraph) -> Bool {
 pub spec fn Row.is_about(self, file: Str, paragraph: Paragraph) -> Bool {
   @locates(file, paragraph)
     and @texts.size == paragraph.sides.size
-    and every at, side in paragraph.sides { @texts[at].bytes == text_in(side.text.segment.tokens) }
+    and every at, side in paragraph.sides { @texts[at].bytes == shown(side.text, side.text.segment.tokens) }
+}
+
+// Whether there's a placeholder after the last character, and that character isn't whitespace.
+spec fn ends_in_placeholder(text: Formatted, tokens: [Token]) -> Bool {
+  at = tokens.find_last_where(token => token is :char(_)) else return false
+  not tokens[at].is_space() and tokens[at + 1..].any(token => text.is_placeholder(token))
+}
+
+// The characters, with one space where placeholders stand between two that aren't whitespace.
+spec fn shown(text: Formatted, tokens: [Token]) -> [u8] {
+  last = tokens.last() else return []
+  earlier = tokens[..tokens.size - 1]
+  :char(c) = last else return shown(text, earlier)
+  is_parted = ends_in_placeholder(text, earlier) and not c.is_space()
+  shown(text, earlier) + if is_parted { " {c}".bytes } else { "{c}".bytes }
 }
 
 fn Row.of(file: Str, paragraph: Paragraph, take reason: Text?, take texts: List<Text>) -> Row {

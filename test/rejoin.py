@@ -10,6 +10,7 @@ import dataclasses
 import json
 import os
 import pathlib
+import re
 import subprocess
 import sys
 import xml.etree.ElementTree as ElementTree
@@ -308,9 +309,15 @@ def as_cell(text):
     return f"'{text}" if text.startswith(tuple("=@\t\r\n")) else text
 
 
+def shown(seg):
+    """The report has one space for placeholders between two characters that aren't whitespace."""
+    text = "".join(run.text or "\0" * (run.mark[0] == "ph") for run in runs(seg))
+    return re.sub(r"(?<=[^\s\0])\0+(?=[^\s\0])", " ", text).replace("\0", "")
+
+
 def check_row(row, original, own):
     [(_, tu)] = own
-    source, *targets = map(text_of, tu.iter("seg"))
+    source, *targets = map(shown, tu.iter("seg"))
     assert (row["source"], row["target"]) == (as_cell(source), as_cell("\n".join(targets)))
     assert (row["id"], row["client"]) == (original.tu.get("tuid", ""), original.client or "")
     assert int(row["line"]) == original.line
