@@ -113,6 +113,8 @@ None.
   after renaming, or are blank, are replaced by a single `x-client`.
 - A cell of the report that a spreadsheet might run as a formula gets a `'` in front. So does such a
   part of a cell, after a line break, a tab, a comma or a semicolon.
+- Only the report shows a space for a placeholder, and `previous` and `next` don't. It shows none for an
+  `<it>`, a `<ut>` or another tag with no partner, since that's formatting.
 - The report's `decision` is always empty, even for a paragraph that was decided.
 - In the cuts, a column's name is matched in any case and trimmed, and each of the three may stand only
   once. Rows are numbered as in a spreadsheet, so a blank line counts and a line break in a cell

@@ -86,7 +86,8 @@ language. A paragraph that stayed whole is in the same file, with `segtype="para
 
 **The report** is CSV, with each whole paragraph's file, line, client, text and the reason, and an
 empty `decision`. With `--report-all` it lists every paragraph. One that became pairs has no reason,
-and the mark `||` before each later piece.
+and the mark `||` before each later piece. Where placeholders, such as a line-break tag, stand between
+two characters that aren't whitespace, the report shows one space, before any mark.
 
 **Cutting by hand.** Edit a copy of the report, save it as CSV in UTF-8, and run the command again
 with `--cuts FILE`. It may have commas or semicolons, and needs only these columns, in any order:

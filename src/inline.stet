@@ -173,7 +173,8 @@ fn has_unpaired(element: Element) -> Bool {
 
 // Whether the token stands for something, such as a line break, and isn't unpaired formatting.
 pub fn Formatted.is_placeholder(self, token: Token) -> Bool {
-  token is :placeholder(tag) and not (@tags.get(tag) is some(:alone(element)) and element.name is "it" | "ut")
+  token is :placeholder(tag)
+    and not (@tags.get(tag) is some(:alone(element)) and element.name is "it" | "ut")
 }
 
 // Cuts the text before each of these tokens.

@@ -3,7 +3,7 @@ import csv
 import ./archive { Paragraph }
 import ./cells
 import ./inline { Formatted }
-import ./segment { Piece, Token, plain_text }
+import ./segment { Piece, Token }
 import ./split { Split }
 
 pub data Row {
@@ -30,7 +30,9 @@ pub spec fn Row.locates(self, file: Str, paragraph: Paragraph) -> Bool {
 pub spec fn Row.is_about(self, file: Str, paragraph: Paragraph) -> Bool {
   @locates(file, paragraph)
     and @texts.size == paragraph.sides.size
-    and every at, side in paragraph.sides { @texts[at].bytes == shown(side.text, side.text.segment.tokens) }
+    and every at, side in paragraph.sides {
+      @texts[at].bytes == shown(side.text, side.text.segment.tokens)
+    }
 }
 
 // Whether there's a placeholder after the last character, and that character isn't whitespace.
@@ -67,7 +69,7 @@ pub fn Report.add(edit self, file: Str, paragraph: Paragraph, reason: Str) {
     and row.is_about(file, paragraph)
     and row.reason == reason
 
-  texts = paragraph.sides.map(side => plain_text(side.text.segment.tokens))
+  texts = paragraph.sides.map(side => without_marks(side.text))
   @rows.push(Row.of(file, paragraph, reason, texts))
 }
 
@@ -78,19 +80,59 @@ pub fn Report.add_pairs(edit self, file: Str, paragraph: Paragraph, pairs: Split
     and row.locates(file, paragraph)
     and row.reason is none
 
-  @rows.push(Row.of(file, paragraph, none, [with_marks(pairs.source), with_marks(pairs.target)]))
+  source = with_marks(paragraph.sides[0].text, pairs.source)
+  target = with_marks(paragraph.sides[1].text, pairs.target)
+  @rows.push(Row.of(file, paragraph, none, [source, target]))
 }
 
-fn with_marks(pieces: [Piece]) -> Text {
-  var text = ""
-  for at, piece in pieces {
-    text.add(plain_text(piece.before))
-    if at > 0 { text.add(cells.mark) }
-    text.add(plain_text(piece.body.tokens))
-    text.add(plain_text(piece.after))
+// A cell's text so far. `owes_space` means that a placeholder has come after its last word.
+type CellWriter { text: Text = "", ends_in_word: Bool = false, owes_space: Bool = false }
+
+fn CellWriter.add(edit self, text: Formatted, token: Token) {
+  if token is :char(c) {
+    if @owes_space and not c.is_space() { @text.push(' ') }
+    @text.push_char(c)
+    @ends_in_word = not c.is_space()
+    @owes_space = false
+  } else if text.is_placeholder(token) {
+    @owes_space = @ends_in_word
+  }
+}
+
+// With no whitespace at a cut, placeholders end the earlier piece, so their space is known by now.
+fn CellWriter.add_mark(edit self) {
+  if @owes_space { @text.push(' ') }
+  @text.add(cells.mark)
+  @ends_in_word = false
+  @owes_space = false
+}
+
+fn without_marks(text: Formatted) -> Text {
+  claim result.bytes == shown(text, text.segment.tokens)
+
+  var cell = CellWriter {}
+  for at, token in text.segment.tokens {
+    invariant cell.text.bytes == shown(text, text.segment.tokens[..at])
+    invariant cell.owes_space == ends_in_placeholder(text, text.segment.tokens[..at])
+    invariant cell.ends_in_word
+      == (text.segment.tokens[..at].find_last_where(other => other is :char(_)) is some(last)
+        and not text.segment.tokens[last].is_space())
+
+    cell.add(text, token)
   }
 
-  text
+  cell.text
+}
+
+fn with_marks(text: Formatted, pieces: [Piece]) -> Text {
+  var cell = CellWriter {}
+  for at, piece in pieces {
+    for token in piece.before { cell.add(text, token) }
+    if at > 0 { cell.add_mark() }
+    for token in piece.body.tokens + piece.after { cell.add(text, token) }
+  }
+
+  cell.text
 }
 
 // The byte-order mark tells Excel that it's UTF-8.
