@@ -16,7 +16,8 @@ def check(source, target, summary, options=""):
 
 
 for name in ["en.txt", "de.txt"]:
-    open(name, "w").close()
+    with open(name, "w") as abbreviations:
+        abbreviations.write("No. #\n")
 
 book = "".join(f"Sentence number {number} is here. " for number in range(50_000))
 check(book, book, "Sentence pairs from the rest: 50000")
@@ -35,3 +36,10 @@ marks = "One." + '<bpt i="1"/><hi>1</hi>' * 50_000 + " Two" + '<ept i="1"/>' * 5
 check(marks, marks, "Sentence pairs from the rest: 2")
 strays = '<bpt i="1"/>a' * 50_000 + '<ept i="2"/>' * 50_000
 check(strays, strays, "Left whole and reported: 1")
+gap = "<ph/>" * 100_000
+gaps = f"« See No{gap}.{gap}5 at 7:00{gap}pm. {gap}») Go."
+check(gaps, gaps, "Sentence pairs from the rest: 2", "--report-all")
+quotes = "".join(f"« Go to {number}. »* " for number in range(50_000))
+check(quotes, quotes, "Sentence pairs from the rest: 50000")
+zeros = "At 7" + ":00" * 200_000 + " pm."
+check(zeros, zeros, "Sentence pairs from the rest: 1\n")
