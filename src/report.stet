@@ -112,6 +112,7 @@ fn without_marks(text: Formatted) -> Text {
 
   var cell = CellWriter {}
   for at, token in text.segment.tokens {
+    // The cell shows the tokens so far, and knows how they end.
     invariant cell.text.bytes == shown(text, text.segment.tokens[..at])
     invariant cell.owes_space == ends_in_placeholder(text, text.segment.tokens[..at])
     invariant cell.ends_in_word
