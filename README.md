@@ -139,7 +139,8 @@ contradicts an earlier one.
 - *Filing.* Every paragraph that's read is filed once: as pairs of piece n with piece n if it's cut,
   and otherwise whole. Each pair has its piece number, neighbors and whitespace, and its paragraph's
   number and client. The report gives a reason for a paragraph exactly when it stays whole. The others
-  get a row only with `--report-all`.
+  get a row only with `--report-all`. A whole paragraph's row has its exact text, and one space where
+  placeholders stand between two characters that aren't whitespace.
 - *Combining.* Sentence pairs share an entry exactly when they're written identically and have the
   same client, and so do whole paragraphs. Work with no client is never combined, and no occurrence is
   lost or repeated.
@@ -151,9 +152,10 @@ contradicts an earlier one.
 
 **Checked on every paragraph:** its tags balance once the strays are set aside. A pair that you didn't
 cut is one sentence to one, or one to two, and its lengths aren't far apart. If both sides have
-numbers, they share at least one, though the others may differ.
+numbers, they share at least one part, though the others may differ. Reading the numbers is only tested.
 
 **Where the proofs stop.** They don't rule out a panic. All of this is only tested:
+- That a repeated option is refused.
 - Decoding and parsing the XML, finding each `<tu>`, and turning inline elements into tags. That each
   `<tuv>`'s text is read as that language's.
 - Which language is the source, how a property's type is matched, and which become `x-former-client`.
@@ -164,14 +166,15 @@ numbers, they share at least one, though the others may differ.
 - Splitting and trimming a renaming, and that only bad ones are refused. That they reach the rule for
   clients, that they leave a paragraph's text and the usual ratio of lengths alone, and that their
   count is printed.
-- Finding sentence ends, including initials, lists, capitals and footnote marks. Measuring lengths,
-  finding numbers and names, choosing an alignment, and the other reasons for keeping a paragraph
-  whole. That a repeated paragraph is cut alike each time.
+- Finding sentence ends, including abbreviations, initials, lists, capitals, quotes and footnote marks.
+  Measuring lengths, finding numbers and names, choosing an alignment, and the other reasons for keeping
+  a paragraph whole. That a repeated paragraph is cut alike each time.
 - Reading the cuts: their CSV, which rows are refused, what counts as the same wording, and counting
   the characters before a mark. That every row is read and reaches the paragraphs, and that each
   unused row is printed.
 - Which side of a mark gets whitespace, a tag, a placeholder or a `'`. That `--cuts` leaves the usual
-  ratio of lengths alone. The marks that `--report-all` shows.
+  ratio of lengths alone. The text and marks that `--report-all` shows for pairs, and that the report
+  tells a placeholder from a tag with no partner.
 - That a pair of tags with no text between them is kept, if it's a bookmark or a footnote. The text and
   tags inside a tag's code, as in a footnote, where an `i` that the archive used twice may still be
   used twice.
