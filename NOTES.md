@@ -1,10 +1,5 @@
 # Notes
 
-## Open questions
-- **Is the 1 in "See Fig.`<ph>`1. Then see Fig.`<ph>`2. Go." a list's number?** We assume so, by the rule for
-  lists below, since the placeholder may be a line break, as in "No.`<ph>`2. Is it hot?". So those three
-  sentences stay in one piece, though with spaces they're cut.
-
 ## Rules that must always hold
 1. Joining a paragraph's pieces gives me back its exact wording, in both languages.
 2. Pairs never cross: a paragraph's pieces come in the same order in both languages, and each holds

@@ -40,6 +40,10 @@ The rule has its limit: "Annex A." is still taken for an initial, and "In 1950 A
 unless a list has "A. Turing". "Hans-J. Meier" is cut too. The lists always win, so one that has `V.`
 or `v.` keeps "230 V." from ending a sentence.
 
+**Numbered lists.** A placeholder may be a line break, so the numbers in "See Fig.`<ph>`1. Then see
+Fig.`<ph>`2. Go." are taken for a list's. That's a limit: those three sentences stay in one piece, though
+with spaces they're cut.
+
 **Footnote marks.** A mark is digits, with any commas, dashes or spaces between them, that stand in
 square brackets or are the only text of a pair of formatting tags. Marks that touch a stop, or its
 closing quote or bracket, stay with the sentence before, as in "He left.[1]". Its end is judged as if
