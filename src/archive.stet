@@ -46,25 +46,6 @@ pub data ClientRule {
 // What a paragraph takes from its file unless it says otherwise.
 type Defaults { source_language: Text?, client: Text?, attributes: Attributes }
 
-// Decodes UTF-8, or UTF-16 with a byte-order mark, and turns line endings into LF as XML requires.
-// Returns none rather than replace a character.
-pub fn decode(bytes: [u8]) -> Text? {
-  text: Text = match bytes {
-    [0xff, 0xfe, ..] => try from_utf16(bytes, pair => pair.le16(0))
-    [0xfe, 0xff, ..] => try from_utf16(bytes, pair => pair.be16(0))
-    else => try bytes.utf8()
-  }
-
-  text.trim_prefix("\u{feff}").replace("\r\n", "\n").replace("\r", "\n")
-}
-
-fn from_utf16(bytes: [u8], unit_of: fn([u8]) -> u16?) -> Text? {
-  var units = List<u16>()
-  for pair in bytes.chunks(2) { units.push(try unit_of(pair)) }
-  text = Text.from_utf16(units)
-  if text.to_utf16() == units { text } else { none }
-}
-
 pub fn each_paragraph<E>(text: Str, rule: ClientRule, visit: fn(Paragraph) fails E) {
   var reader = xml.Reader.new(text)
   root = reader.read_root()
@@ -83,7 +64,11 @@ pub fn each_paragraph<E>(text: Str, rule: ClientRule, visit: fn(Paragraph) fails
       number += 1
       unit = reader.finish(start)
       paragraph = read_paragraph(reader, unit, defaults, rule, number, lines.line_at(unit.offset))
-      check_prefixes(reader, unit, rule, paragraph.original_client)
+      namespaces.check_prefixes(
+        reader,
+        unit,
+        child => rule.is_rewritten(child, paragraph.original_client),
+      )
       visit(paragraph)
     }
   }
@@ -236,27 +221,6 @@ fn read_side(reader: xml.Reader, variant: Element, former_clients: Set<Text>) ->
     language: language_key(language),
     text: inline.read_segment(seg),
     metadata: Metadata { attributes, details },
-  }
-}
-
-// Refuses a prefix that would be passed on with no declaration, since the pairs couldn't be read.
-// The output has its own <seg>, and its own version of the properties that it rewrites.
-fn check_prefixes(reader: xml.Reader, unit: Element, rule: ClientRule, original_client: Text?) {
-  check_declared(reader, unit)
-  for child in elements_in(reader, unit) {
-    if rule.is_rewritten(child, original_client) { continue }
-    check_declared(reader, child)
-    for part in child.children {
-      :element(element) = part else continue
-      if not (child.name == "tuv" and element.name == "seg") { check_declared(reader, element) }
-      for inner in element.descendants() { check_declared(reader, inner) }
-    }
-  }
-}
-
-fn check_declared(reader: xml.Reader, element: Element) {
-  if namespaces.undeclared_prefix(element) is some(prefix) {
-    fail reader.error_at(element, "the prefix {prefix} isn't declared")
   }
 }
 

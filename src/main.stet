@@ -10,6 +10,7 @@ import ./decisions { Decisions }
 import ./export
 import ./remodel { Aligner, Outcome, Survey }
 import ./renamings
+import ./encoding
 
 // Remodels TMX files of paragraph pairs as one TMX file of sentence pairs.
 data Options {
@@ -67,7 +68,7 @@ fn read_input(path: Path, name: Str, options: Options) -> Text {
     fail Failure.unusable("{name} is an input, so it can't be an output")
   }
 
-  archive.decode(io.read(path))
+  encoding.decode(io.read(path))
     else fail Failure.damaged("{name} isn't UTF-8, or UTF-16 with a byte-order mark")
 }
 

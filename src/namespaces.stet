@@ -35,18 +35,31 @@ pub fn declare_prefixes(edit element: Element, outer: Scope) -> Scope {
   scope
 }
 
-// A prefix in the element's own name or its attributes' names that it doesn't declare.
-pub fn undeclared_prefix(element: Element) -> Str? {
-  for name, _ in element.attributes {
-    if undeclared_in(name, element.attributes) is some(prefix) { return prefix }
+// Refuses a <tu> that would pass on a prefix with no declaration, since the pairs couldn't be read.
+// The output has its own <seg>, and its own version of the children that it rewrites.
+pub fn check_prefixes(reader: xml.Reader, unit: Element, is_rewritten: fn(Element) -> Bool) {
+  check_element(reader, unit)
+  for node in unit.children {
+    :element(child) = node else continue
+    if is_rewritten(child) { continue }
+    check_element(reader, child)
+    for part in child.children {
+      :element(element) = part else continue
+      if not (child.name == "tuv" and element.name == "seg") { check_element(reader, element) }
+      for inner in element.descendants() { check_element(reader, inner) }
+    }
   }
-
-  undeclared_in(element.name, element.attributes)
 }
 
-fn undeclared_in(name: Str, declarations: Attributes) -> Str? {
-  (prefix, some(_)) = name.cut(':') else return none
-  if prefix is "xml" | "xmlns" or declarations.has("xmlns:{prefix}") { none } else { prefix }
+fn check_element(reader: xml.Reader, element: Element) {
+  for name, _ in element.attributes { check_name(reader, element, name) }
+  check_name(reader, element, element.name)
+}
+
+fn check_name(reader: xml.Reader, element: Element, name: Str) {
+  (prefix, some(_)) = name.cut(':') else return
+  if prefix is "xml" | "xmlns" or element.attributes.has("xmlns:{prefix}") { return }
+  fail reader.error_at(element, "the prefix {prefix} isn't declared")
 }
 
 // Keeps the first value of each attribute, whatever prefix it has. Each element has to declare its
