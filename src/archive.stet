@@ -3,6 +3,7 @@ import scan
 import unicode
 import ./inline { Formatted }
 import ./namespaces
+import ./properties { has_type, has_value, is_kept, is_property }
 import ./renamings { Renamings }
 import ./xml { Attributes, Element, Node }
 
@@ -28,13 +29,8 @@ pub data Paragraph {
 
 pub fn Paragraph.is_renamed(self) -> Bool { @client != @original_client }
 
-// The types of the properties that say whose a pair is, and where it came from.
-pub const client_property = "x-client"
-pub const occurrence_property = "x-occurrence"
-const former_client_property = "x-former-client"
-
 // The types of <prop> that always name a client.
-const usual_types: List<Text> = [client_property, "client"]
+const usual_types: List<Text> = [properties.client_type, "client"]
 
 // How to tell whose a paragraph is. `preferred` has the types that outrank the usual ones.
 pub data ClientRule {
@@ -256,20 +252,11 @@ fn source_among(sides: [Side], language: Str) -> Size {
     else 0
 }
 
-fn is_property(element: Element, kind: Str) -> Bool {
-  element.name == "prop"
-    and element.attributes.get("type") is some(found)
-    and unicode.equals_no_case(found, kind)
-}
-
-fn has_type(element: Element, kinds: [Text]) -> Bool {
-  kinds.any(kind => is_property(element, kind))
-}
-
 // Whether the output says this in its own way, so that a copy would repeat or contradict it.
 fn ClientRule.is_rewritten(self, element: Element, original_client: Text?) -> Bool {
-  if is_property(element, occurrence_property) { return true }
+  if is_property(element, properties.occurrence_type) { return true }
   if not (has_type(element, @preferred) or has_type(element, usual_types)) { return false }
+
   text = element.text()
   name = unicode.trim(text)
   original_client is not none
@@ -279,10 +266,10 @@ fn ClientRule.is_rewritten(self, element: Element, original_client: Text?) -> Bo
 // The names in the paragraph's x-client properties that a preferred type or a renaming overrules.
 fn ClientRule.former_clients(self, unit: Element, original_client: Text?) -> Set<Text> {
   client = @renamings.name_for(original_client)
-  is_overruled = not clients_in(@preferred, unit).is_empty()
-    and not @preferred.any(kind => unicode.equals_no_case(kind, client_property))
+  is_overruled = not properties.values_in(unit, @preferred).is_empty()
+    and not @preferred.any(kind => unicode.equals_no_case(kind, properties.client_type))
   if is_overruled or client != original_client {
-    clients_in([client_property], unit).filter(name => name != client)
+    properties.values_in(unit, [properties.client_type]).filter(name => name != client)
   } else {
     Set()
   }
@@ -292,12 +279,11 @@ fn ClientRule.former_clients(self, unit: Element, original_client: Text?) -> Set
 fn ClientRule.names(self, unit: Element, name: Str) -> Bool {
   claim result == @is_named(unit, name)
 
-  clients_in(@preferred, unit).has(name) or clients_in(usual_types, unit).has(name)
+  properties.values_in(unit, @preferred).has(name)
+    or properties.values_in(unit, usual_types).has(name)
 }
 
-fn as_former(name: Str) -> Text {
-  Element.with_text("prop", Map.of_pairs([("type", former_client_property)]), name).source()
-}
+fn as_former(name: Str) -> Text { properties.new(properties.former_client_type, name).source() }
 
 // A note or a property as it's passed on.
 fn detail(element: Element, former_clients: Set<Text>) -> Text {
@@ -305,36 +291,18 @@ fn detail(element: Element, former_clients: Set<Text>) -> Text {
   claim result == element.source()
     or (is_property(element, "x-client") and former_clients.has(unicode.trim(element.text())))
 
-  if not is_property(element, client_property) { return element.source() }
+  if not is_property(element, properties.client_type) { return element.source() }
   var property = copy element
   if former_clients.has(unicode.trim(element.text())) {
-    property.attributes["type"] = former_client_property
+    property.attributes["type"] = properties.former_client_type
   }
 
   property.source()
 }
 
-// Whether one of the element's own properties has one of these types, and gives this name.
-spec fn gives(kinds: [Text], parent: Element, name: Text) -> Bool {
-  not name.is_empty() and any child in parent.children {
-    child is :element(element) and has_type(element, kinds) and unicode.trim(element.text()) == name
-  }
-}
-
-// Whether the name is given wherever TMX allows a property: in the element or a <tuv> of it.
-spec fn finds(kinds: [Text], parent: Element, name: Text) -> Bool {
-  gives(kinds, parent, name) or is_given_in_a_side(kinds, parent.children, name)
-}
-
-spec fn is_given_in_a_side(kinds: [Text], nodes: [Node], name: Text) -> Bool {
-  any node in nodes {
-    node is :element(side) and side.name == "tuv" and gives(kinds, side, name)
-  }
-}
-
 // Whether the name is given in any of the ways that the user can name a client.
 spec fn ClientRule.is_named(self, parent: Element, name: Text) -> Bool {
-  finds(@preferred, parent, name) or finds(["x-client", "client"], parent, name)
+  has_value(parent, @preferred, name) or has_value(parent, ["x-client", "client"], name)
 }
 
 // The client that a property names. An x-occurrence names none, even for --client-property.
@@ -350,16 +318,6 @@ proof fn names_are_found(rule: ClientRule, parent: Element, child: Element) {
   claim if rule.name_in(child) is some(name) { rule.is_named(parent, name) }
 }
 
-// Whether one of the details is a property with the same content, of whatever type.
-spec fn is_kept(property: Element, details: [Text]) -> Bool {
-  any kept: Element {
-    kept.name == "prop"
-      and identical(kept.children, property.children)
-      and kept.source() returns _
-      and details.has(kept.source())
-  }
-}
-
 spec fn keeps_properties(variant: Element, side: Side) -> Bool {
   every child in elements_among(variant.children) {
     if child.name == "prop" { is_kept(child, side.metadata.details) }
@@ -368,7 +326,7 @@ spec fn keeps_properties(variant: Element, side: Side) -> Bool {
 
 // The client of a paragraph or a header.
 fn ClientRule.client_of(self, parent: Element, inherited: Text?) -> Text? {
-  claim if any name: Text { finds(@preferred, parent, name) } {
+  claim if any name: Text { has_value(parent, @preferred, name) } {
     result == client_by(@preferred, parent, none)
   } else {
     result == client_by(["x-client", "client"], parent, inherited)
@@ -379,48 +337,16 @@ fn ClientRule.client_of(self, parent: Element, inherited: Text?) -> Text? {
 
 // Goes by these types of property. Work that names several clients doesn't belong to any of them.
 fn client_by(kinds: [Text], parent: Element, inherited: Text?) -> Text? {
-  claim if every name: Text { not finds(kinds, parent, name) } { result == inherited }
+  claim if every name: Text { not has_value(parent, kinds, name) } { result == inherited }
   claim every name: Text {
-    if every other: Text { finds(kinds, parent, other) == (other == name) } { result == name }
+    if every other: Text { has_value(parent, kinds, other) == (other == name) } { result == name }
   }
 
   // Work that names a client is never taken for another's, so with two names it has no client.
   claim every name: Text {
-    if finds(kinds, parent, name) and result is some(client) { client == name }
+    if has_value(parent, kinds, name) and result is some(client) { client == name }
   }
 
-  names = clients_in(kinds, parent).keys()
+  names = properties.values_in(parent, kinds).keys()
   if names.is_empty() { inherited } else if names.size == 1 { names[0] } else { none }
-}
-
-fn clients_in(kinds: [Text], parent: Element) -> Set<Text> {
-  claim every name: Text { result.has(name) == finds(kinds, parent, name) }
-
-  var clients = clients_given_by(kinds, parent)
-  for at, child in parent.children {
-    invariant every name: Text {
-      clients.has(name)
-        == (gives(kinds, parent, name) or is_given_in_a_side(kinds, parent.children[..at], name))
-    }
-
-    if child is :element(side) and side.name == "tuv" {
-      clients.add_all(clients_given_by(kinds, side))
-    }
-  }
-
-  clients
-}
-
-fn clients_given_by(kinds: [Text], parent: Element) -> Set<Text> {
-  claim every name: Text { result.has(name) == gives(kinds, parent, name) }
-
-  var clients = Set<Text>()
-  for child in parent.children {
-    if child is :element(element) and has_type(element, kinds) {
-      text = element.text()
-      if not unicode.trim(text).is_empty() { clients.add(unicode.trim(text)) }
-    }
-  }
-
-  clients
 }

@@ -3,6 +3,7 @@ import json
 import ./archive { Metadata }
 import ./memory { Half, Key, Memory, Occurrence }
 import ./namespaces
+import ./properties
 import ./xml { Attributes, Element }
 
 pub fn write_tmx<E>(memory: Memory, add: fn([u8]) fails E) {
@@ -58,7 +59,7 @@ fn unit(key: Key, occurrences: [Occurrence]) -> Text {
 
 // The elements inside a <tu>, each on its line.
 fn children(key: Key, occurrences: [Occurrence]) -> List<Text> {
-  claim if key.owner is :client(name) { result[0] == property(archive.client_property, name) }
+  claim if key.owner is :client(name) { result[0] == property(properties.client_type, name) }
   claim every occurrence in occurrences { result.has(place_property(occurrence)) }
   claim every occurrence in occurrences {
     every detail in occurrence.origin.metadata.details { result.has(line(detail)) }
@@ -70,7 +71,7 @@ fn children(key: Key, occurrences: [Occurrence]) -> List<Text> {
   }
 
   var lines = List<Text>()
-  if key.owner is :client(name) { lines.push(property(archive.client_property, name)) }
+  if key.owner is :client(name) { lines.push(property(properties.client_type, name)) }
   details = merged_details(occurrences.map(each => each.origin.metadata))
   prove every occurrence in occurrences {
     every detail in occurrence.origin.metadata.details { details.has(detail) }
@@ -98,12 +99,10 @@ fn variant(half: Half, about: [Metadata]) -> Text {
 fn line(element: Str) -> Text { "  {element}\n" }
 
 fn place_property(occurrence: Occurrence) -> Text {
-  property(archive.occurrence_property, json.encode(occurrence.place))
+  property(properties.occurrence_type, json.encode(occurrence.place))
 }
 
-fn property(kind: Str, value: Str) -> Text {
-  line(Element.with_text("prop", Map.of_pairs([("type", kind)]), value).source())
-}
+fn property(kind: Str, value: Str) -> Text { line(properties.new(kind, value).source()) }
 
 // Keeps each different note and property.
 fn merged_details(all: [Metadata]) -> List<Text> {
