@@ -5,7 +5,8 @@ import scan
 import system
 import unicode
 import ./abbreviations { Abbreviations }
-import ./archive { ClientRule, Paragraph }
+import ./archive { Paragraph }
+import ./clients { ClientRule }
 import ./decisions { Decisions }
 import ./export
 import ./remodel { Aligner, Outcome, Survey }

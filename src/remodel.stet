@@ -155,7 +155,7 @@ pub fn Outcome.add(edit self, file: Str, paragraph: Paragraph, aligner: Aligner)
   claim @paragraphs == old @paragraphs + 1 and @memory.filings.size > earlier.size
   claim identical(@memory.filings[..earlier.size], earlier)
   claim @reports_all == old @reports_all
-  claim @renamed == old @renamed + if paragraph.is_renamed() { 1 } else { 0 }
+  claim @renamed == old @renamed + if paragraph.is_renamed { 1 } else { 0 }
 
   // A paragraph that aligns is filed as its pairs, and is only reported if all are.
   claim if aligner.pairs_of(paragraph) returns _ {
@@ -200,7 +200,7 @@ pub fn Outcome.add(edit self, file: Str, paragraph: Paragraph, aligner: Aligner)
   }
 
   @paragraphs += 1
-  if paragraph.is_renamed() { @renamed += 1 }
+  if paragraph.is_renamed { @renamed += 1 }
   if aligner.decisions.wording_for(paragraph) is some(wording) {
     @decided += 1
     @decided_wordings.add(wording)

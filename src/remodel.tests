@@ -1,18 +1,15 @@
 import csv
+import ./clients { ClientRule }
 import ./memory { Place }
 import ./samples { archive_of, unit }
 
 fn remodeled(units: [Text], reports_all: Bool = false) -> Outcome {
   var survey = Survey.new(), outcome = Outcome.new(reports_all)
-  archive.each_paragraph(
-    archive_of(units),
-    archive.ClientRule {},
-    paragraph => survey.add(paragraph),
-  )
+  archive.each_paragraph(archive_of(units), ClientRule {}, paragraph => survey.add(paragraph))
   abbreviations = Map.of(survey.languages().keys(), language => (language, Abbreviations.new()))
   decisions = Decisions.new()
   aligner = Aligner { survey, abbreviations, decisions }
-  archive.each_paragraph(archive_of(units), archive.ClientRule {}, paragraph => {
+  archive.each_paragraph(archive_of(units), ClientRule {}, paragraph => {
     outcome.add("a.tmx", paragraph, aligner)
   })
 
