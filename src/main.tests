@@ -3,7 +3,10 @@ import csv
 import server/scenarios {
   CommandResult, check_all_or_nothing, check_concurrent, read_file, run_command, write_file,
 }
-import ./samples { archive_of, unit }
+import ./samples {
+  acme, archive_of, blank_client, br, cable, client, lid, manual, prop, tagged, terms, unit,
+  units_of, yes,
+}
 
 const example: [u8] = embed "../example/archive.tmx"
 const english: [u8] = embed "../example/abbreviations/en.txt"
@@ -28,6 +31,43 @@ fn refusal(exit_code: u8, message: Str) -> CommandResult {
   CommandResult { exit_code, stderr: "resegment: {message}\n" }
 }
 
+fn write_archive(units: [Text], header: Str = "", name: Str = "archive.tmx") {
+  write_file(name, archive_of(units, header))
+}
+
+const columns = "source,target,decision"
+
+fn run_with_cuts(rows: [Text], options: Str = "") -> CommandResult {
+  write_file("lists/en.txt", "etc.\np.m.\n")
+  write_file("lists/de.txt", "usw.\n")
+  write_file("cuts.csv", rows.join("\r\n"))
+  run_command("{command} --cuts cuts.csv{options}")
+}
+
+// What follows each `start` in the text, as far as `end`.
+fn between(text: Str, start: Str, end: Str) -> List<Text> {
+  text.split_text(start).list()[1..].map(rest => "{rest.cut_text(end).0}")
+}
+
+fn segments() -> List<Text> { between(output(), "<seg>", "</seg>") }
+
+// Each entry's properties, with a * for an occurrence.
+fn written_properties() -> List<Text> {
+  between(output(), "<tu ", "</tu>").map(entry => {
+    between(entry, `<prop type="`, "</prop>")
+      .map(own => if own.starts_with("x-occurrence") { "*" } else { own.replace(`">`, "=") })
+      .join(" ")
+  })
+}
+
+const different_numbers = "a sentence and its translation have different numbers"
+
+// The report's reason, source, target and decision for each paragraph.
+fn reported() -> List<Text> {
+  text = read_file("report.csv") else panic("there's no report")
+  csv.rows(text, ',')[1..].map(row => row[5..].join("/"))
+}
+
 test "the example" with scenarios {
   with_tool(() => {
     expect run_command(command) == CommandResult {
@@ -43,8 +83,8 @@ test "the example" with scenarios {
 test "a client's pairs are combined across files, and --client fills in for a missing name"
     with scenarios {
   with_tool(() => {
-    write_file("a", archive_of([unit("Acme", "Yes.", "Ja.")]))
-    write_file("b", archive_of([unit("", "Yes.", "Ja."), unit("", "Yes.", "Ja.")]))
+    write_archive([unit(yes)], name: "a")
+    write_archive([unit(yes, blank_client), unit(yes, blank_client)], name: "b")
     for (options, entries) in [
       ("", 3),
       ("--client Bolt", 2),
@@ -61,48 +101,18 @@ test "a client's pairs are combined across files, and --client fills in for a mi
 
 test "clients that are named beside one language's text are kept apart" with scenarios {
   with_tool(() => {
-    units = ["Acme", "Bolt"].map(client => {
-      unit("", "Yes.", "Ja.").replace("<seg>Ja", "<prop type='client'>{client}</prop><seg>Ja")
-    })
-
-    write_file("archive.tmx", archive_of(units))
+    write_archive(
+      ["Acme", "Bolt"].map(name => unit(yes, blank_client, in_target: prop("client", name)))
+    )
     expect run_command("{command} --client Cork").exit_code == 0
     expect output().count("<tu ") == 2 and not output().contains("Cork")
   })
 }
 
-fn prop(kind: Str, name: Str) -> Text { "<prop type=\"{kind}\">{name}</prop>" }
-
-// An archive that has the same sentence once for each of these sets of properties.
-fn manuals(header: Str, properties: [Text]) -> Text {
-  manual = unit("", "Keep this manual.", "Anleitung aufbewahren.")
-  archive_of(properties.map(own => manual.replace(prop("x-client", ""), own)))
-    .replace("<header srclang='en'/>", "<header srclang='en'>{header}</header>")
-}
-
-// What follows each `start` in the text, as far as `end`.
-fn between(text: Str, start: Str, end: Str) -> List<Text> {
-  text.split_text(start).list()[1..].map(rest => "{rest.cut_text(end).0}")
-}
-
-// Each entry's properties, with a * for an occurrence.
-fn written_properties() -> List<Text> {
-  between(output(), "<tu ", "</tu>").map(entry => {
-    between(entry, `<prop type="`, "</prop>")
-      .map(own => if own.starts_with("x-occurrence") { "*" } else { own.replace(`">`, "=") })
-      .join(" ")
-  })
-}
-
 test "--client-property and --client don't take a paragraph from its own client" with scenarios {
   with_tool(() => {
-    write_file("archive.tmx", manuals("", [
-      prop("x-client", "Acme"),
-      prop("x-client", "Bolt"),
-      prop("Kunde", "Acme"),
-      "",
-      "",
-    ]))
+    properties: List<Text> = [acme, client("Bolt"), prop("Kunde", "Acme"), "", ""]
+    write_archive(properties.map(own => unit(manual, own)))
     outcome = run_command("{command} --client-property Kunde --client Misc")
     expect outcome.exit_code == 0 and outcome.stderr.contains("Entries written: 3")
     expect written_properties() == ["x-client=Acme * *", "x-client=Bolt *", "x-client=Misc * *"]
@@ -111,13 +121,8 @@ test "--client-property and --client don't take a paragraph from its own client"
 
 test "a paragraph's client outranks its header's, and one that's overruled is kept" with scenarios {
   with_tool(() => {
-    acme = prop("x-client", "Acme")
-    write_file("archive.tmx", manuals(prop("Kunde", "Agency"), [
-      acme,
-      prop("client", "Bolt"),
-      acme + prop("Kunde", "Cato"),
-      "",
-    ]))
+    properties: List<Text> = [acme, prop("client", "Bolt"), acme + prop("Kunde", "Cato"), ""]
+    write_archive(properties.map(own => unit(manual, own)), header: prop("Kunde", "Agency"))
     outcome = run_command("{command} --client-property Kunde")
     expect outcome.exit_code == 0 and outcome.stderr.contains("Entries written: 4")
     expect written_properties() == [
@@ -131,16 +136,16 @@ test "a paragraph's client outranks its header's, and one that's overruled is ke
 
 test "an x-client that's overruled is a former client, in a <tu> or a <tuv>" with scenarios {
   with_tool(() => {
-    (acme, cato, dax) = (prop("x-client", "Acme"), prop("Kunde", "Cato"), prop("Kunde", "Dax"))
+    (cato, dax) = (prop("Kunde", "Cato"), prop("Kunde", "Dax"))
     for (in_unit, in_side, expected) in [
       (cato, acme, "x-client=Cato * x-former-client=Acme"),
       (acme, cato, "x-client=Cato x-former-client=Acme * Kunde=Cato"),
-      (cato + prop("x-client", " Cato"), "", "x-client=Cato *"),
+      (cato + client(" Cato"), "", "x-client=Cato *"),
       (cato + prop("client", "Bolt"), "", "x-client=Cato client=Bolt *"),
       (cato + dax + acme, "", "Kunde=Cato Kunde=Dax x-former-client=Acme *"),
-      (acme, prop("x-client", "Bolt"), "x-client=Acme * x-client=Bolt"),
+      (acme, client("Bolt"), "x-client=Acme * x-client=Bolt"),
     ] {
-      write_file("archive.tmx", manuals("", [in_unit]).replace("<seg>Keep", "{in_side}<seg>Keep"))
+      write_archive([unit(manual, in_unit, in_source: in_side)])
       expect run_command("{command} --client-property Kunde --client Misc").exit_code == 0
       expect written_properties() == [expected]
     }
@@ -149,7 +154,7 @@ test "an x-client that's overruled is a former client, in a <tu> or a <tuv>" wit
 
 test "--client-property x-client makes no former clients" with scenarios {
   with_tool(() => {
-    write_file("archive.tmx", manuals("", [prop("x-client", "Acme") + prop("x-client", "Bolt")]))
+    write_archive([unit(manual, acme + client("Bolt"))])
     expect run_command("{command} --client-property X-Client --client Misc").exit_code == 0
     expect written_properties() == ["x-client=Acme x-client=Bolt *"]
   })
@@ -157,8 +162,8 @@ test "--client-property x-client makes no former clients" with scenarios {
 
 test "--client-property and --client don't take a file from its header's client" with scenarios {
   with_tool(() => {
-    write_file("archive.tmx", manuals(prop("x-client", "Acme"), [""]))
-    write_file("bolt.tmx", manuals(prop("x-client", "Bolt"), [""]))
+    write_archive([unit(manual, "")], header: acme)
+    write_archive([unit(manual, "")], header: client("Bolt"), name: "bolt.tmx")
     outcome = run_command("{command} bolt.tmx --client-property Kunde --client Misc")
     expect outcome.exit_code == 0 and outcome.stderr.contains("Entries written: 2")
     expect written_properties() == ["x-client=Acme *", "x-client=Bolt *"]
@@ -168,10 +173,9 @@ test "--client-property and --client don't take a file from its header's client"
 test "a region's list adds to its language's" with scenarios {
   with_tool(() => {
     write_file("lists/de_CH.txt", "Fr.")
-    write_file(
-      "archive.tmx",
-      archive_of([unit("", "Ask Mrs. Dr. Egli.", "Frag Fr. Dr. Egli.")]).replace(`"de"`, `"de-CH"`),
-    )
+    write_archive([
+      unit(("Ask Mrs. Dr. Egli.", "Frag Fr. Dr. Egli."), blank_client, target_language: "de-CH"),
+    ])
     expect run_command(command).exit_code == 0
     expect output().contains("<seg>Frag Fr. Dr. Egli.</seg>") and output().count("<tu ") == 1
   })
@@ -181,11 +185,10 @@ test "a region's list adds to its language's" with scenarios {
 fn check_pairs(paragraphs: [List<(Str, Str)>], list: Str = "") {
   write_file("lists/en.txt", list)
   write_file("lists/de.txt", list)
-  units = paragraphs.map(pairs => {
-    unit("Acme", pairs.map(pair => pair.0).join(" "), pairs.map(pair => pair.1).join(" "))
-  })
+  write_archive(paragraphs.map(pairs => {
+    unit((pairs.map(pair => pair.0).join(" "), pairs.map(pair => pair.1).join(" ")))
+  }))
 
-  write_file("archive.tmx", archive_of(units))
   outcome = run_command(command)
   expect outcome.exit_code == 0 and outcome.stdout == ""
   expect outcome.stderr.contains("from the rest: {paragraphs.sum(pairs => pairs.size)}\n")
@@ -196,7 +199,7 @@ fn check_pairs(paragraphs: [List<(Str, Str)>], list: Str = "") {
     for (source, target) in pairs { expected.append([source, target]) }
   }
 
-  expect between(output(), "<seg>", "</seg>") == expected
+  expect segments() == expected
 }
 
 test "a sentence can end in a unit" with scenarios {
@@ -297,7 +300,6 @@ test "capitals before a word with a small letter are no abbreviation" with scena
 }
 
 const nbsp = "<ph>&amp;nbsp;</ph>"
-const br = `<ph type="lb">&lt;br/&gt;</ph>`
 
 test "a listed abbreviation doesn't end a sentence at a placeholder" with scenarios {
   field = `<ph>{REF}</ph>`
@@ -323,12 +325,6 @@ test "a listed abbreviation doesn't end a sentence at a placeholder" with scenar
   )
 }
 
-// Text in a pair of tags that has this number.
-fn tagged(number: Int, code: Str, text: Str) -> Text {
-  begin = "<bpt i=\"{number}\" x=\"{number}\">&lt;{code}&gt;</bpt>"
-  "{begin}{text}<ept i=\"{number}\">&lt;/{code}&gt;</ept>"
-}
-
 test "a footnote mark in brackets ends its piece" with scenarios {
   with_tool(() => check_pairs([
     [
@@ -346,9 +342,9 @@ test "a raised footnote mark ends its piece, with its tags" with scenarios {
   target =
     "Die Stadt wuchs schnell.{first} Ihr Hafen wurde erneuert.{second} Der Handel kam zurück."
   with_tool(() => {
-    write_file("archive.tmx", archive_of([unit("Acme", source, target)]))
+    write_archive([unit((source, target))])
     expect run_command(command).exit_code == 0
-    expect between(output(), "<seg>", "</seg>") == [
+    expect segments() == [
       "The town grew quickly.{first}",
       "Die Stadt wuchs schnell.{first}",
       "Its harbour was rebuilt.{tagged(1, "sup", "7–9")}",
@@ -371,41 +367,18 @@ test "decimals in bold are no footnote mark" with scenarios {
 
 test "a prefix that's declared on <body> is declared in the pairs" with scenarios {
   with_tool(() => {
-    write_file(
-      "archive.tmx",
-      manuals("", [prop("x-client", "Acme")])
-        .replace("<body>", `<body xmlns:m="urn:m">`)
-        .replace("<tu>", `<tu m:status="ok">`),
-    )
+    units = [unit(manual, attributes: `m:status="ok"`)]
+    write_file("archive.tmx", archive_of(units, body_attributes: `xmlns:m="urn:m"`))
     outcome = run_command(command)
     expect outcome.exit_code == 0 and outcome.stderr.contains("Entries written: 1")
     expect between(output(), "<tu ", " segtype") == [`xmlns:m="urn:m" m:status="ok"`]
   })
 }
 
-const lid = ("Open the lid. Fill the tank.", "Öffnen Sie den Deckel. Füllen Sie den Tank.")
-
-const cable = (
-  "The cable is 6 ft long. Do not extend it.",
-  "Das Kabel ist 1,8 m lang. Verlängern Sie es nicht.",
-)
-
-const different_numbers = "a sentence and its translation have different numbers"
-
-fn write_archive(paragraphs: [(Str, Str)]) {
-  write_file("archive.tmx", archive_of(paragraphs.map(((en, de)) => unit("Acme", en, de))))
-}
-
-// The report's reason, source, target and decision for each paragraph.
-fn reported() -> List<Text> {
-  text = read_file("report.csv") else panic("there's no report")
-  csv.rows(text, ',')[1..].map(row => row[5..].join("/"))
-}
-
 test "--report-all lists the paragraphs that became pairs too, and changes nothing else"
     with scenarios {
   with_tool(() => {
-    write_archive([lid, cable])
+    write_archive(units_of([lid, cable]))
     (usual, pairs) = (run_command(command), output())
     expect usual.exit_code == 0 and usual.stderr.contains("Left whole and reported: 1\n")
     expect run_command("{command} --report-all") == usual and output() == pairs
@@ -418,7 +391,7 @@ test "--report-all lists the paragraphs that became pairs too, and changes nothi
 
 test "a step's number or a fraction opens its sentence after a line-break tag" with scenarios {
   with_tool(() => {
-    write_archive([
+    write_archive(units_of([
       (
         "① Open the lid.{br}② Fill the tank with water.{br}③ Close it.",
         "① Deckel öffnen.{br}② Tank mit Wasser füllen.{br}③ Schließen.",
@@ -429,7 +402,7 @@ test "a step's number or a fraction opens its sentence after a line-break tag" w
       ),
       ("③ Close it.", "③ Schließen."),
       ("½ Teaspoon of salt is enough.", "½ Teelöffel Salz genügt."),
-    ])
+    ]))
     expect run_command(command).stderr.contains("Repeats combined: 2\n")
     expect segments().chunks(2).map(pair => pair[0]) == [
       "① Open the lid.{br}",
@@ -446,19 +419,21 @@ test "French's closing quote stays with its sentence, and German's opening one w
   (left, quitted) = ("Then he left the room.", "Puis il a quitté la pièce.")
   with_tool(() => {
     write_file("lists/fr.txt", "")
-    french = archive_of([
-      unit("Acme", "(He said: “Go home.”) {left}", "(Il a dit : « Rentre. ») {quitted}"),
-      unit("Acme", "He said: “Go home.”* {left}", "Il a dit : « Rentre. »* {quitted}"),
-      unit("Acme", "He said: “Go home.”¹ {left}", "Il a dit : « Rentre. »¹ {quitted}"),
-      unit("Acme", "He said: “Go home.”{br}{left}", "Il a dit : « Rentre. »{br}{quitted}"),
-    ])
-    write_file("french.tmx", french.replace(`"de"`, `"fr"`))
-    write_archive([
-      (
-        "He stood at the door. “I am here,” she said.",
-        "Er stand an der Tür. »Ich bin hier«, sagte sie.",
-      ),
-    ])
+    french: List<(Text, Text)> = [
+      ("(He said: “Go home.”) {left}", "(Il a dit : « Rentre. ») {quitted}"),
+      ("He said: “Go home.”* {left}", "Il a dit : « Rentre. »* {quitted}"),
+      ("He said: “Go home.”¹ {left}", "Il a dit : « Rentre. »¹ {quitted}"),
+      ("He said: “Go home.”{br}{left}", "Il a dit : « Rentre. »{br}{quitted}"),
+    ]
+    write_archive(
+      french.map(((en, fr)) => unit((en, fr), target_language: "fr")),
+      name: "french.tmx",
+    )
+    at_door = (
+      "He stood at the door. “I am here,” she said.",
+      "Er stand an der Tür. »Ich bin hier«, sagte sie.",
+    )
+    write_archive([unit(at_door)])
     expect run_command("{command} french.tmx").exit_code == 0
     expect segments().chunks(2).map(pair => pair[1]) == [
       "Er stand an der Tür.",
@@ -487,7 +462,7 @@ test "numbers that have only zeros in common are different" with scenarios {
     ("Shake the bottle. Take 0.05 mg a day.", "Flasche schütteln. Nehmen Sie täglich 0,5 mg."),
   ]
   with_tool(() => {
-    write_archive(paragraphs)
+    write_archive(units_of(paragraphs))
     expect run_command(command).exit_code == 0
     expect reported() == paragraphs.map(((en, de)) => "{different_numbers}/{en}/{de}/")
   })
@@ -518,21 +493,9 @@ const office = (
 const office_cut = "The office closes at 5 p.m. on Fridays. || Please call ahead.,"
   + "Das Büro schließt freitags um 17 Uhr. || Bitte rufen Sie vorher an.,cut"
 
-const terms = ("GTC", "Allgemeine Geschäftsbedingungen")
-const columns = "source,target,decision"
-
-fn run_with_cuts(rows: [Text], options: Str = "") -> CommandResult {
-  write_file("lists/en.txt", "etc.\np.m.\n")
-  write_file("lists/de.txt", "usw.\n")
-  write_file("cuts.csv", rows.join("\r\n"))
-  run_command("{command} --cuts cuts.csv{options}")
-}
-
-fn segments() -> List<Text> { between(output(), "<seg>", "</seg>") }
-
 test "a cut outranks the doubts about a paragraph" with scenarios {
   with_tool(() => {
-    write_archive([office, terms, cable])
+    write_archive(units_of([office, terms, cable]))
     expect run_with_cuts([
       "\u{feff}file,line,paragraph,id,client,reason,{columns}",
       "archive.tmx,3,1,,Acme,{different_numbers},{office_cut}",
@@ -557,12 +520,12 @@ test "a row decides each paragraph with its wording, and its pairs are combined"
     + "Bitte bestellen Sie frühzeitig."
   (en, de) = (source.replace("||", " "), target.replace("||", " "))
   with_tool(() => {
-    write_file("archive.tmx", archive_of([
-      unit("Acme", en, de),
-      unit("Acme", en.replace("etc.", "etc.\n "), de),
-      unit("Acme", "Please order early.", "Bitte bestellen Sie frühzeitig."),
+    write_archive(units_of([
+      (en, de),
+      (en.replace("etc.", "etc.\n "), de),
+      ("Please order early.", "Bitte bestellen Sie frühzeitig."),
     ]))
-    write_file("bolt.tmx", archive_of([unit("Bolt", en, de)]))
+    write_archive([unit((en, de), client("Bolt"))], name: "bolt.tmx")
     outcome = run_with_cuts(["decision;target;source", "cut;{target};{source}"], " bolt.tmx")
     expect outcome.exit_code == 0 and outcome.stderr.contains("Repeats combined: 4\n")
     expect outcome.stderr.ends_with("by hand: 3\nDecisions not used: 0\n")
@@ -584,10 +547,10 @@ test "formatting is carried across a mark, and a line break ends its piece" with
     "- Netzstecker ziehen||- Abdeckung abnehmen||- Filter reinigen",
   )
   with_tool(() => {
-    write_archive([
+    write_archive(units_of([
       (tagged(1, "b", warnings.0.replace("||", "")), tagged(1, "b", warnings.1.replace("||", ""))),
       (steps.0.replace("||", br), steps.1.replace("||", br)),
-    ])
+    ]))
     outcome = run_with_cuts([columns, "{warnings.0},{warnings.1},cut", "'{steps.0},'{steps.1},cut"])
     expect outcome.exit_code == 0 and outcome.stderr.contains("Entries written: 5\n")
     expect segments() == [
@@ -612,7 +575,7 @@ test "a paragraph is kept whole by hand, and each row that decides nothing is na
     "Hunde sind hier willkommen. Alle Zimmer haben Balkon.",
   )
   with_tool(() => {
-    write_archive([rooms, (`<bpt i="1" x="1">&lt;b&gt;</bpt>` + lid.0, lid.1)])
+    write_archive(units_of([rooms, (`<bpt i="1" x="1">&lt;b&gt;</bpt>` + lid.0, lid.1)]))
     expect run_with_cuts([
       columns,
       "{rooms.0.replace(". ", ". ||")},{rooms.1},whole",
@@ -638,10 +601,10 @@ test "a paragraph is kept whole by hand, and each row that decides nothing is na
 test "the report has a space for a line-break tag, and an old row without one still decides"
     with scenarios {
   with_tool(() => {
-    write_archive([
+    write_archive(units_of([
       ("Unplug the device{br}Remove the cover", "Netzstecker ziehen{br}Abdeckung abnehmen"),
       (lid.0.replace(". ", ".{br}"), lid.1.replace(". ", ".{br}")),
-    ])
+    ]))
     old_row = "Unplug the deviceRemove the cover,Netzstecker ziehenAbdeckung abnehmen,whole"
     outcome = run_with_cuts([columns, old_row], " --report-all")
     expect outcome.exit_code == 0 and outcome.stderr.contains("decided by hand: 1\n")
@@ -655,7 +618,7 @@ test "the report has a space for a line-break tag, and an old row without one st
 
 test "a blank paragraph keeps its reason, and wording with || can't be decided" with scenarios {
   with_tool(() => {
-    write_archive([("Yes.", ""), ("a || b", "c || d")])
+    write_archive(units_of([("Yes.", ""), ("a || b", "c || d")]))
     outcome = run_with_cuts([columns, "Yes.,,whole", "a || b,c || d,cut", "Yes.,,whole"])
     expect between(outcome.stderr, "row ", " ") == ["2", "3", "4"]
     expect outcome.exit_code == 0 and outcome.stderr.ends_with("hand: 0\nDecisions not used: 3\n")
@@ -666,7 +629,7 @@ test "a blank paragraph keeps its reason, and wording with || can't be decided" 
 
 test "bad cuts are refused before anything is written" with scenarios {
   with_tool(() => {
-    write_archive([terms, office])
+    write_archive(units_of([terms, office]))
     expect run_with_cuts([
       columns,
       "{terms.0},{terms.1},cut",
@@ -725,20 +688,14 @@ test "an option that takes one value is refused if it's given twice, however it'
 
 const to_acme = "--rename-client 'ACME GmbH=Acme'"
 
-// An archive that has `lid` once for each of these clients. A blank one names nobody.
-fn lids(header_client: Str, clients: [Text]) -> Text {
-  archive_of(clients.map(client => unit(client, lid.0, lid.1)))
-    .replace("'en'/>", "'en'>{prop("x-client", header_client)}</header>")
-}
-
 fn totals(entries: Int, renamed: Int) -> Text {
   "Entries written: {entries}\nParagraphs with a renamed client: {renamed}\n"
 }
 
 test "a renamed client's pairs are combined with those of its new name" with scenarios {
   with_tool(() => {
-    write_file("archive.tmx", lids("ACME GmbH", [""]))
-    write_file("2024.tmx", lids("Acme", [""]))
+    write_archive([unit(lid, blank_client)], header: client("ACME GmbH"))
+    write_archive([unit(lid, blank_client)], header: acme, name: "2024.tmx")
     outcome = run_command("{command} 2024.tmx {to_acme}")
     expect outcome.exit_code == 0 and outcome.stderr.ends_with(totals(2, renamed: 1))
     expect written_properties() == ["x-client=Acme * *", "x-client=Acme * *"]
@@ -747,8 +704,8 @@ test "a renamed client's pairs are combined with those of its new name" with sce
 
 test "several names can become one, even that of --client" with scenarios {
   with_tool(() => {
-    write_file("archive.tmx", lids("ACME GmbH", ["", "Bolt"]))
-    write_file("2019.tmx", lids("", ["", "Acme"]))
+    write_archive([unit(lid, blank_client), unit(lid, client("Bolt"))], header: client("ACME GmbH"))
+    write_archive([unit(lid, blank_client), unit(lid)], header: blank_client, name: "2019.tmx")
     options = "--client 'Acme AG' {to_acme} --rename-client ' Acme AG = Acme ' {to_acme}"
     outcome = run_command("{command} 2019.tmx {options}")
     expect outcome.exit_code == 0 and outcome.stderr.ends_with(totals(4, renamed: 2))
@@ -759,8 +716,8 @@ test "several names can become one, even that of --client" with scenarios {
 
 test "a name in another case isn't renamed, and nor is work with no client" with scenarios {
   with_tool(() => {
-    write_file("archive.tmx", lids("acme gmbh", [""]))
-    write_file("2019.tmx", lids("", [""]).replace(prop("x-client", ""), ""))
+    write_archive([unit(lid, blank_client)], header: client("acme gmbh"))
+    write_archive([unit(lid, "")], name: "2019.tmx")
     outcome = run_command("{command} 2019.tmx {to_acme}")
     expect outcome.exit_code == 0 and outcome.stderr.ends_with(totals(4, renamed: 0))
     expect written_properties() == ["x-client=acme gmbh *", "x-client=acme gmbh *", "*", "*"]
@@ -771,10 +728,10 @@ test "a whole paragraph is renamed in the report too, and so is one that's cut b
     with scenarios {
   with_tool(() => {
     units = [
-      unit("", "The cable is 6 ft long.", "Das Kabel ist 1,8 m lang."),
-      unit("", terms.0, terms.1),
+      unit(("The cable is 6 ft long.", "Das Kabel ist 1,8 m lang."), blank_client),
+      unit(terms, blank_client),
     ]
-    write_file("archive.tmx", lids("ACME GmbH", []).replace("</body>", "{units.join("")}</body>"))
+    write_archive(units, header: client("ACME GmbH"))
     outcome = run_with_cuts([columns, "{terms.0},{terms.1},cut"], " {to_acme}")
     by_hand = "Paragraphs decided by hand: 1\nDecisions not used: 0\n"
     expect outcome.exit_code == 0 and outcome.stderr.ends_with(totals(2, renamed: 2) + by_hand)
@@ -787,13 +744,13 @@ test "a whole paragraph is renamed in the report too, and so is one that's cut b
 test "an old name that the paragraph gave itself is kept, but never as its x-client"
     with scenarios {
   with_tool(() => {
-    (before, after) = (prop("x-client", "Old"), prop("x-client", "New"))
+    (before, after) = (client("Old"), client("New"))
     renamed = "x-client=New x-former-client=Old"
     for (in_unit, in_side, expected) in [
       (before, "", "{renamed} *"),
       (prop("client", " Old ") + before, "", "{renamed} *"),
       (prop("Kunde", "Old") + after, "", "{renamed} *"),
-      (prop("Kunde", "Old") + prop("x-client", "Bolt"), "", "{renamed} x-former-client=Bolt *"),
+      (prop("Kunde", "Old") + client("Bolt"), "", "{renamed} x-former-client=Bolt *"),
       ("", before, "{renamed} * x-former-client=Old"),
       ("", prop("client", "Old"), "{renamed} * client=Old"),
       (prop("Kunde", "Old"), after, "{renamed} * x-client=New"),
@@ -802,7 +759,7 @@ test "an old name that the paragraph gave itself is kept, but never as its x-cli
       (before + after, "", "x-client=Old x-client=New *"),
       (prop("Kunde", "Bolt") + before, "", "x-client=Bolt x-former-client=Old *"),
     ] {
-      write_file("archive.tmx", manuals("", [in_unit]).replace("<seg>Keep", "{in_side}<seg>Keep"))
+      write_archive([unit(manual, in_unit, in_source: in_side)])
       expect run_command("{command} --client-property Kunde --rename-client Old=New").exit_code == 0
       expect written_properties() == [expected]
     }
@@ -832,7 +789,7 @@ test "a bad renaming is refused before anything is read or written" with scenari
 
 test "an empty archive gives an empty memory" with scenarios {
   with_tool(() => {
-    write_file("archive.tmx", archive_of([]))
+    write_archive([])
     expect run_command(command).exit_code == 0
     expect output().ends_with("<body>\n</body>\n</tmx>\n")
   })
@@ -846,14 +803,14 @@ test "bad input is refused before anything is written" with scenarios {
     expect run_command("{command} --client \u{a0}").exit_code == 2
     write_file("bad", "<tmx><body>\n<tu></body>")
     expect run_command("{command} bad") == refusal(1, "bad:2:5: expected </tu>")
-    write_file("bad", archive_of([unit("", "<hi>".repeat(300), "")]))
+    write_archive([unit(("<hi>".repeat(300), ""), blank_client)], name: "bad")
     expect run_command("{command} bad") == refusal(1, "bad: its elements are nested too deeply")
-    write_file("bad", archive_of([unit("", "Yes.", "Ja.")]).replace("<tu>", "<tu m:status='ok'>"))
+    write_archive([unit(yes, blank_client, attributes: "m:status='ok'")], name: "bad")
     expect run_command("{command} bad") == refusal(1, "bad:2:1: the prefix m isn't declared")
     write_file("bad", [0xe9])
     expect run_command("{command} bad")
       == refusal(1, "bad isn't UTF-8, or UTF-16 with a byte-order mark")
-    write_file("french", archive_of([unit("", "Yes.", "Oui.")]).replace(`"de"`, `"fr-CA"`))
+    write_archive([unit(("Yes.", "Oui."), blank_client, target_language: "fr-CA")], name: "french")
     expect run_command("{command} french") == refusal(2, "lists needs fr.txt, which may be empty")
     expect read_file("out.tmx") is none and read_file("report.csv") is none
   })
@@ -889,7 +846,7 @@ test "whatever fails, the pairs are the old file or the new one" with scenarios 
 
 test "two runs at once don't mix their pairs" with scenarios {
   with_tool(() => {
-    write_file("other.tmx", archive_of([unit("Acme", "Yes.", "Ja.")]))
+    write_archive([unit(yes)], name: "other.tmx")
     check_concurrent(command, "other.tmx -a lists -o out.tmx -r other.csv")
   })
 }

@@ -1,7 +1,7 @@
 import csv
 import ./clients { ClientRule }
 import ./memory { Place }
-import ./samples { archive_of, unit }
+import ./samples { archive_of, blank_client, unit, yes }
 
 fn remodeled(units: [Text], reports_all: Bool = false) -> Outcome {
   var survey = Survey.new(), outcome = Outcome.new(reports_all)
@@ -24,7 +24,7 @@ fn listed(memory: Memory) -> List<Text> {
 }
 
 test "each pair knows its neighbors and the whitespace around it" {
-  outcome = remodeled([unit("Acme", " Hello.  Goodbye.", "Hallo.\nLeb wohl. ")])
+  outcome = remodeled([unit((" Hello.  Goodbye.", "Hallo.\nLeb wohl. "))])
   [first, second] = outcome.memory.entries.values().map(all => all[0].place) else panic("two pairs")
   expect first == Place {
     file: "a.tmx",
@@ -50,13 +50,9 @@ test "each pair knows its neighbors and the whitespace around it" {
 
 test "a sentence is combined whatever numbers its tags had" {
   outcome = remodeled([
-    unit(
-      "Acme",
-      `<hi x="1">Stop.</hi> <hi x="2">Go.</hi>`,
-      `<hi x="1">Halt.</hi> <hi x="2">Los.</hi>`,
-    ),
-    unit("Acme", `<hi x="1">Go.</hi>`, `<hi x="1">Los.</hi>`),
-    unit("Acme", "Go.", "Los."),
+    unit((`<hi x="1">Stop.</hi> <hi x="2">Go.</hi>`, `<hi x="1">Halt.</hi> <hi x="2">Los.</hi>`)),
+    unit((`<hi x="1">Go.</hi>`, `<hi x="1">Los.</hi>`)),
+    unit(("Go.", "Los.")),
   ])
   expect listed(outcome.memory) == [
     `sentence x1: <hi x="1">Stop.</hi> = <hi x="1">Halt.</hi>`,
@@ -67,9 +63,9 @@ test "a sentence is combined whatever numbers its tags had" {
 
 test "a paragraph that stays whole is kept as it was, and reported each time" {
   outcome = remodeled([
-    unit("Acme", " Pay 30. ", "Zahle 60."),
-    unit("Acme", " Pay 30. ", "Zahle 60."),
-    unit("", `<bpt i="1">b</bpt>One. Two.`, "Eins. Zwei."),
+    unit((" Pay 30. ", "Zahle 60.")),
+    unit((" Pay 30. ", "Zahle 60.")),
+    unit((`<bpt i="1">b</bpt>One. Two.`, "Eins. Zwei."), blank_client),
     "<tu tuid='p4'><tuv lang='en'><seg>=Alone.</seg></tuv></tu>",
   ])
   expect listed(outcome.memory) == [
@@ -88,7 +84,8 @@ test "a paragraph that stays whole is kept as it was, and reported each time" {
 
 test "a mark in the report stands after the whitespace at a cut, and tags aren't shown" {
   source = " <hi>Stop.\n Go.</hi><ph/>Run. "
-  outcome = remodeled([unit("", source, "Halt. Los. Lauf."), unit("", "Yes.", "Ja.")], true)
+  outcome =
+    remodeled([unit((source, "Halt. Los. Lauf."), blank_client), unit(yes, blank_client)], true)
   expect outcome.report.rows.map(row => row.texts.join("="))
     == [" Stop.\n ||Go. ||Run. =Halt. ||Los. ||Lauf.", "Yes.=Ja."]
 }
@@ -104,27 +101,28 @@ test "the report has a space for placeholders just where there's no other, cut o
   text = "{gap}好{gap}好。{gap}好。{gap}"
   expected = "{spaces}好{between}好。{between}好。{spaces}"
 
-  [cut, whole] = remodeled([unit("", text, text), unit("", text, "")], true).report.rows
-    else panic("there are two rows")
+  units = [unit((text, text), blank_client), unit((text, ""), blank_client)]
+  [cut, whole] = remodeled(units, true).report.rows else panic("there are two rows")
   expect whole.texts[0] == expected and cut.texts[0].replace("||", "") == expected
   if spaces.is_empty() { expect cut.texts[0].contains("。{between}||好") }
 }
 
 test "an unpaired tag is no placeholder, so it doesn't part a word in the report" {
   stray = each(`<bpt i="1">b</bpt>`, `<it pos="end">/b</it>`, "<ut>b</ut>")
-  expect remodeled([unit("", "Un{stray}plug it.", "Aus.")]).report.rows[0].texts[0] == "Unplug it."
+  expect remodeled([unit(("Un{stray}plug it.", "Aus."), blank_client)]).report.rows[0].texts[0]
+    == "Unplug it."
 }
 
 test "a footnote whose tags cover only whitespace isn't lost" {
   (begin, end) = (`<bpt i="1"><sub>See below.</sub></bpt>`, `<ept i="1"></ept>`)
-  outcome = remodeled([unit("Acme", "Stop.{begin} {end}Go.", "Halt.{begin} {end}Los.")])
+  outcome = remodeled([unit(("Stop.{begin} {end}Go.", "Halt.{begin} {end}Los."))])
   expect listed(outcome.memory)
     == ["sentence x1: Stop.{begin}{end} = Halt.{begin}{end}", "sentence x1: Go. = Los."]
 }
 
 test "an empty <hi> doesn't cut a number in two" {
   text = "It costs 3.<hi></hi>50 euros."
-  expect listed(remodeled([unit("Acme", text, text)]).memory) == ["sentence x1: {text} = {text}"]
+  expect listed(remodeled([unit((text, text))]).memory) == ["sentence x1: {text} = {text}"]
 }
 
 test "no kind of formatting, wherever it's put, moves a sentence's end" {
@@ -135,7 +133,8 @@ test "no kind of formatting, wherever it's put, moves a sentence's end" {
   stop = min(start + each(0, 1, 9), text.size)
   marked = "{text[..start]}{begin}{text[start..stop]}{end}{text[stop..]}"
 
-  places = remodeled([unit("", marked, marked)]).memory.entries.values().map(all => all[0].place)
+  outcome = remodeled([unit((marked, marked), blank_client)])
+  places = outcome.memory.entries.values().map(all => all[0].place)
   expect places.map(place => (place.next else "").trim()) == [sentences[1], sentences[2], ""]
   expect places[1].previous?.trim() == sentences[0]
 }
