@@ -1,6 +1,7 @@
 // Builds small archives for tests.
 
 pub const br = `<ph type="lb">&lt;br/&gt;</ph>`
+pub const nbsp = "<ph>&amp;nbsp;</ph>"
 
 // Text in a pair of tags that has this number.
 pub fn tagged(number: Int, code: Str, text: Str) -> Text {
