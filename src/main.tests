@@ -4,7 +4,7 @@ import server/scenarios {
   CommandResult, check_all_or_nothing, check_concurrent, read_file, run_command, write_file,
 }
 import ./end_to_end/helpers { between, columns, command, output, refusal, write_archive }
-import ./samples { archive_of, blank_client, manual, unit, yes }
+import ./samples { acme, archive_of, blank_client, lid, manual, side, unit, yes }
 
 const example: [u8] = embed "../example/archive.tmx"
 const english: [u8] = embed "../example/abbreviations/en.txt"
@@ -100,6 +100,19 @@ test "bad input is refused before anything is written" with scenarios {
   })
 }
 
+test "a bad paragraph after a good one stops the run before anything is written" with scenarios {
+  with_tool(() => {
+    write_archive([unit(lid), "<tu>{acme}{side("en", lid.0)}{side("de", lid.1)}\n"])
+    expect run_command(command) == refusal(1, "archive.tmx:4:1: expected </tu>")
+    write_archive([
+      unit(lid),
+      unit(("Open the lid.", "Ouvrez le couvercle."), target_language: "fr-CA"),
+    ])
+    expect run_command(command) == refusal(2, "lists needs fr.txt, which may be empty")
+    expect read_file("out.tmx") is none and read_file("report.csv") is none
+  })
+}
+
 test "an output can't replace an input, or the other output" with scenarios {
   with_tool(() => {
     expect run_command("archive.tmx -a lists -o ./archive.tmx -r r")
@@ -118,6 +131,8 @@ test "an output that can't be written is an error" with scenarios {
   with_tool(() => {
     expect run_command("archive.tmx -a lists -o nowhere/out.tmx -r report.csv")
       == refusal(3, "nowhere/out.tmx: no such file or folder")
+    expect read_file("report.csv") == expected_report.utf8_lossy()
+    expect read_file("nowhere/out.tmx") is none
   })
 }
 

@@ -23,10 +23,11 @@ pub fn unit(
   properties: Str = acme,
   in_source: Str = "",
   in_target: Str = "",
+  source_language: Str = "en",
   target_language: Str = "de",
   attributes: Str = "",
 ) -> Text {
-  source = side("en", texts.0, in_source)
+  source = side(source_language, texts.0, in_source)
   target = side(target_language, texts.1, in_target)
   "<tu {attributes}>{properties}{source}{target}</tu>\n"
 }

@@ -27,6 +27,47 @@ fn check_pairs(paragraphs: [List<(Str, Str)>], list: Str = "") {
   expect segments() == expected
 }
 
+test "one sentence may match two, and formatting is carried across a cut" with scenarios {
+  fill = (
+    "Fill the tank with 2 litres of cold water, and then close the lid firmly.",
+    "Füllen Sie 2 Liter kaltes Wasser in den Tank. Schließen Sie den Deckel fest.",
+  )
+  source = "{fill.0} {tagged(1, "b", "Never touch the base. It gets very hot.")}"
+  target = "{fill.1} {tagged(1, "b", "Berühren Sie nie den Sockel. Er wird sehr heiß.")}"
+  with_tool(() => {
+    write_archive([unit((source, target))])
+    outcome = run_command(command)
+    expect outcome.exit_code == 0 and outcome.stderr.contains("from the rest: 3\n")
+    expect segments() == [
+      fill.0,
+      fill.1,
+      tagged(1, "b", "Never touch the base."),
+      tagged(1, "b", "Berühren Sie nie den Sockel."),
+      tagged(1, "b", "It gets very hot."),
+      tagged(1, "b", "Er wird sehr heiß."),
+    ]
+  })
+}
+
+test "Japanese is cut with no space after its stop" with scenarios {
+  rain = (
+    "It rained all day. We stayed at home and read 3 books.",
+    "一日中雨でした。家で本を3冊読みました。",
+  )
+  with_tool(() => {
+    write_file("lists/ja.txt", "")
+    write_archive([unit(rain, target_language: "ja")])
+    outcome = run_command(command)
+    expect outcome.exit_code == 0 and outcome.stderr.contains("from the rest: 2\n")
+    expect segments() == [
+      "It rained all day.",
+      "一日中雨でした。",
+      "We stayed at home and read 3 books.",
+      "家で本を3冊読みました。",
+    ]
+  })
+}
+
 // Initials.
 
 test "a sentence can end in a unit" with scenarios {
@@ -117,6 +158,25 @@ test "a region's list adds to its language's" with scenarios {
     ])
     expect run_command(command).exit_code == 0
     expect output().contains("<seg>Frag Fr. Dr. Egli.</seg>") and output().count("<tu ") == 1
+  })
+}
+
+test "a regional language has both of its lists, and is cut where neither applies" with scenarios {
+  key = (
+    "Please ask Mrs. Dr. Egli. She has the key.",
+    "Bitte fragen Sie Fr. Dr. Egli. Sie hat den Schlüssel.",
+  )
+  with_tool(() => {
+    write_file("lists/de-CH.txt", "Fr.\n")
+    write_archive([unit(key, source_language: "en-GB", target_language: "de-CH")])
+    outcome = run_command(command)
+    expect outcome.exit_code == 0 and outcome.stderr.contains("from the rest: 2\n")
+    expect segments() == [
+      "Please ask Mrs. Dr. Egli.",
+      "Bitte fragen Sie Fr. Dr. Egli.",
+      "She has the key.",
+      "Sie hat den Schlüssel.",
+    ]
   })
 }
 
@@ -265,6 +325,17 @@ test "French's closing quote stays with its sentence, and German's opening one w
 }
 
 // Numbers.
+
+test "steps keep their numbers, and figures' numbers after placeholders pass for steps'"
+    with scenarios {
+  steps: List<(Str, Str)> = [
+    ("1. Open the lid.", "1. Deckel öffnen."),
+    ("2. Fill the tank.", "2. Tank füllen."),
+  ]
+  source = "See Fig.{nbsp}1. Then see Fig.{nbsp}2. Close the lid."
+  target = "Siehe Abb.{nbsp}1. Dann siehe Abb.{nbsp}2. Deckel schließen."
+  with_tool(() => check_pairs([steps, [(source, target)]], list: "Fig. #\nAbb. #\n"))
+}
 
 test "numbers that have only zeros in common are different" with scenarios {
   paragraphs: List<(Str, Str)> = [

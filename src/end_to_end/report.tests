@@ -1,7 +1,7 @@
 // What the report shows, and what the command makes of an edited copy that's given as --cuts.
 import server/scenarios { CommandResult, read_file, run_command, write_file }
 import /src/main { with_tool }
-import /src/samples { br, cable, client, lid, tagged, terms, unit, units_of }
+import /src/samples { acme, br, cable, client, lid, side, tagged, terms, unit, units_of }
 import ./helpers {
   between, columns, command, different_numbers, output, refusal, reported, run_with_cuts, segments,
   write_archive, written_properties,
@@ -16,6 +16,25 @@ const office_cut = "The office closes at 5 p.m. on Fridays. || Please call ahead
   + "Das Büro schließt freitags um 17 Uhr. || Bitte rufen Sie vorher an.,cut"
 
 // The report.
+
+test "a paragraph that can't be aligned at all stays whole, with the reason" with scenarios {
+  french = "Ouvrez le couvercle. Remplissez le réservoir."
+  with_tool(() => {
+    write_archive([
+      unit((lid.0, " ")),
+      unit((`<bpt i="1">&lt;b&gt;</bpt>` + lid.0, lid.1)),
+      "<tu>{acme}{side("en", lid.0)}{side("de", lid.1)}{side("fr", french)}</tu>",
+    ])
+    outcome = run_command(command)
+    expect outcome.exit_code == 0 and outcome.stderr.contains("Left whole and reported: 3\n")
+    expect output().count(`segtype="paragraph"`) == 3
+    expect reported() == [
+      "one of its languages has no text/{lid.0}/ /",
+      "a formatting tag has no partner/{lid.0}/{lid.1}/",
+      "it isn't in exactly two languages/{lid.0}/{lid.1}\n{french}/",
+    ]
+  })
+}
 
 test "--report-all lists the paragraphs that became pairs too, and changes nothing else"
     with scenarios {
