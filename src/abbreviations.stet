@@ -107,7 +107,7 @@ fn next_word(words: [Word], at: Size) -> Size? {
 fn has_small_letter_after(words: [Word], period: Size, end: Size) -> Bool {
   for at in period + 1..words.size {
     word = words[at]
-    if (word.kind == :letters or word.is_number()) and (at < end or not word.is_in_mark) {
+    if (word.kind == :letters or word.is_number()) and (at < end or not word.is_in_footnote_mark) {
       return word.text.char_list().any(c => unicode.category(c) == :lowercase_letter)
     }
   }

@@ -1,5 +1,5 @@
-// Reads a paragraph's text as it stands in a spreadsheet's cell, with a mark at each cut, and finds
-// the same places in the paragraph itself.
+// Reads a paragraph's text as it stands in a spreadsheet's cell, with the mark || at each cut, and
+// finds the same places in the paragraph itself.
 import csv
 import ./segment { Token, is_invisible, part_start }
 

@@ -82,8 +82,8 @@ fn Builder.add_element(edit self, element: Element) {
   claim text_in(@tokens) == text_in(old @tokens) + text_among([:element(element)])
 
   // A <hi> is formatting even when it's empty. Any other empty element may stand for something.
-  is_mark = element.children.is_empty() and element.name != "hi"
-  if element.name is "bpt" | "ept" | "ph" | "it" | "ut" or is_mark {
+  is_empty_code = element.children.is_empty() and element.name != "hi"
+  if element.name is "bpt" | "ept" | "ph" | "it" | "ut" or is_empty_code {
     return @add_code(with_strays_isolated(element))
   }
 

@@ -67,13 +67,13 @@ test "tags are known by their x, or else by their code" {
   expect keys[0] == keys[1] and keys[2] == keys[3] and Set.of(keys).size == 3
 }
 
-table Part   | source: Str {
-  letter     | "a"
-  begin_1    | `<bpt i="1"/>`
-  end_1      | `<ept i="1"/>`
-  begin_2    | `<bpt i="2"/>`
-  end_2      | `<ept i="2"/>`
-  marked_end | `<hi>b<ept i="1"/></hi>`
+table Part  | source: Str {
+  letter    | "a"
+  begin_1   | `<bpt i="1"/>`
+  end_1     | `<ept i="1"/>`
+  begin_2   | `<bpt i="2"/>`
+  end_2     | `<ept i="2"/>`
+  end_in_hi | `<hi>b<ept i="1"/></hi>`
 }
 
 test "tags in any order are written so that they read back the same" (parts: List<Part>) {

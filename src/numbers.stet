@@ -36,7 +36,7 @@ fn numbers_in(words: [Word]) -> List<Number> {
 
     // Several zeros belong to the number before them, whatever stands between, as in "7 Uhr 00".
     is_padding = digits.size > 1 and value_of(digits) == "0" and not numbers.is_empty()
-    if not (is_joined(words, at) or is_thousands_group(words, at) or is_padding) {
+    if not (continues_number(words, at) or is_thousands_group(words, at) or is_padding) {
       numbers.push(Number {
         parts: [if has_bare_point(words, at) { "0.{digits}" } else { digits }],
       })
@@ -46,7 +46,7 @@ fn numbers_in(words: [Word]) -> List<Number> {
 
     edit parts = numbers[numbers.size - 1].parts
     last = parts.size - 1
-    if parts[last] == "0" and is_joined(words, at) and is_decimal_sign(words[at - 1].text) {
+    if parts[last] == "0" and continues_number(words, at) and is_decimal_sign(words[at - 1].text) {
       parts[last].add(".{digits}")
     } else if is_thousands_group(words, at) {
       parts[last].add(digits)
@@ -70,7 +70,7 @@ fn in_ascii(digits: Str) -> Text {
 fn is_decimal_sign(text: Str) -> Bool { text is "." | "," | "·" | "٫" | "．" }
 
 // Whether these digits go on from the ones before, as in 12.50, 7:30, 7時30 or 7 h 30.
-fn is_joined(words: [Word], at: Size) -> Bool {
+fn continues_number(words: [Word], at: Size) -> Bool {
   [.., earlier, sign, later] = words[..=at] else return false
   if earlier.kind != :digits { return false }
   if sign.follows_space or later.follows_space {
@@ -83,7 +83,7 @@ fn is_joined(words: [Word], at: Size) -> Bool {
 // Whether these digits are a fraction with no 0 before its point, as in ".5 mg" or "p<.05".
 fn has_bare_point(words: [Word], at: Size) -> Bool {
   [.., point, digits] = words[..=at] else return false
-  if point.text != "." or digits.follows_space or digits.is_in_mark { return false }
+  if point.text != "." or digits.follows_space or digits.is_in_footnote_mark { return false }
   if point.follows_space or at == 1 { return true }
   words[at - 2].first_char() is some(c)
     and unicode.category(c) is :math_symbol | :currency_symbol | :open_punctuation
@@ -116,7 +116,7 @@ fn hours_of_day(words: [Word], at: Size) -> List<Text> {
 
 fn is_time(words: [Word], at: Size) -> Bool {
   [_, sign, minutes, ..] = words[at..] else return false
-  sign.text is ":" | "." and minutes.kind == :digits and is_joined(words, at + 2)
+  sign.text is ":" | "." and minutes.kind == :digits and continues_number(words, at + 2)
 }
 
 type HalfOfDay = am | pm

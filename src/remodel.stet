@@ -213,7 +213,7 @@ pub fn Outcome.add(edit self, file: Str, paragraph: Paragraph, aligner: Aligner)
       KeptByHand(_) => "kept whole by hand"
     }
 
-    @report.add(file, paragraph, reason)
+    @report.add_whole(file, paragraph, reason)
     whole: List<List<Piece>> =
       paragraph.sides.map(side => [Piece { before: [], body: side.text.segment, after: [] }])
     return add_pieces(edit @memory, file, paragraph, whole, is_whole: true)

@@ -131,9 +131,9 @@ test "no kind of formatting, wherever it's put, moves a sentence's end" {
   (begin, end) = each(("<hi>", "</hi>"), (`<bpt i="1">b</bpt>`, `<ept i="1">/b</ept>`))
   start = each(0..text.size)
   stop = min(start + each(0, 1, 9), text.size)
-  marked = "{text[..start]}{begin}{text[start..stop]}{end}{text[stop..]}"
+  tagged = "{text[..start]}{begin}{text[start..stop]}{end}{text[stop..]}"
 
-  outcome = remodeled([unit((marked, marked), blank_client)])
+  outcome = remodeled([unit((tagged, tagged), blank_client)])
   places = outcome.memory.entries.values().map(all => all[0].place)
   expect places.map(place => (place.next else "").trim()) == [sentences[1], sentences[2], ""]
   expect places[1].previous?.trim() == sentences[0]

@@ -63,7 +63,7 @@ fn Row.of(file: Str, paragraph: Paragraph, take reason: Text?, take texts: List<
 }
 
 // Lists a paragraph that stayed whole.
-pub fn Report.add(edit self, file: Str, paragraph: Paragraph, reason: Str) {
+pub fn Report.add_whole(edit self, file: Str, paragraph: Paragraph, reason: Str) {
   claim @rows.last() is some(row)
     and @rows == old @rows + [row]
     and row.is_about(file, paragraph)

@@ -1,8 +1,8 @@
 // Finds where a paragraph's sentences end.
 import unicode
 import ./abbreviations { Abbreviations }
-import ./lists
-import ./marks
+import ./footnotes
+import ./labels
 import ./quotes
 import ./segment { Token }
 import ./words { Word, is_parted, words_of }
@@ -51,15 +51,15 @@ pub fn words_in(tokens: [Token]) -> List<Word> {
   var stop: Stop? = none, marks_end: Size = 0
   for at in 0..words.size {
     if stop is not none and words[at].start >= marks_end and could_start_mark(words, at) {
-      marks_end = marks.end_of(tokens, words[at - 1].end)
+      marks_end = footnotes.end_of(tokens, words[at - 1].end)
     }
 
     if words[at].end <= marks_end {
-      words[at].is_in_mark = true
+      words[at].is_in_footnote_mark = true
     } else if words[at].start < marks_end {
       // In Chinese or Japanese, a raised 1 may touch the next sentence's first number.
       (mark, number) = words[at].split_at(tokens, marks_end)
-      words[at] = Word { ..mark, is_in_mark: true }
+      words[at] = Word { ..mark, is_in_footnote_mark: true }
       split_off.push(number)
       stop = none
     } else if words[at].kind != :punctuation {
@@ -86,24 +86,24 @@ fn could_start_mark(words: [Word], at: Size) -> Bool {
 // Returns the position of the first word of each sentence but the first. The words have to come
 // from `words_in`.
 pub fn later_starts(words: [Word], abbreviations: Abbreviations) -> List<Size> {
-  if not words.any(word => word.is_in_mark) { return starts_among(words, abbreviations) }
+  if not words.any(word => word.is_in_footnote_mark) { return starts_among(words, abbreviations) }
 
   // Ends are judged as if the marks weren't there. But after a listed abbreviation, what looks like
   // one may be the number in "No. 5" or "approx. 230 V".
   var kept = List<Size>(), is_listed = false
   for at, word in words {
-    if not word.is_in_mark {
+    if not word.is_in_footnote_mark {
       is_listed = word.text == "." and abbreviations.covers(words, at)
     }
 
-    if is_listed or not word.is_in_mark { kept.push(at) }
+    if is_listed or not word.is_in_footnote_mark { kept.push(at) }
   }
 
   starts_among(kept.map(at => words[at]), abbreviations).map(start => kept[start])
 }
 
 fn starts_among(words: [Word], abbreviations: Abbreviations) -> List<Size> {
-  labels = lists.labels_in(
+  in_labels = labels.positions_in(
     words,
     at => stop_at(words, at) is not none and not is_abbreviated(words, at, abbreviations),
   )
@@ -111,13 +111,13 @@ fn starts_among(words: [Word], abbreviations: Abbreviations) -> List<Size> {
   while at < words.size {
     // A number or a label isn't a sentence by itself, even if the rest of its list is elsewhere.
     if not has_letters and words[at].kind == :letters {
-      has_letters = not lists.looks_like_label(words, at)
+      has_letters = not labels.looks_like_label(words, at)
     }
 
     stop = stop_at(words, at)
     if stop is none
         or not has_letters
-        or labels.has(at)
+        or in_labels.has(at)
         or is_abbreviated(words, at, abbreviations) {
       at += 1
       continue
@@ -125,7 +125,7 @@ fn starts_among(words: [Word], abbreviations: Abbreviations) -> List<Size> {
 
     is_unspaced = stop == :unspaced
     next = skip_trailing(words, at, is_unspaced)
-    is_start = labels.has(next) or can_start(words, next, is_unspaced)
+    is_start = in_labels.has(next) or can_start(words, next, is_unspaced)
     if is_start and (is_unspaced or is_parted(words, next)) {
       starts.push(next)
       has_letters = false
@@ -149,7 +149,7 @@ fn is_initial(words: [Word], at: Int) -> Bool {
   if not is_lone_capital(word) { return false }
   before = words.get(at - 1) else return true
   touches_letters = before.kind == :letters and not word.follows_space
-  if before.is_number() or is_joined(words, at) or touches_letters {
+  if before.is_number() or is_linked_by_sign(words, at) or touches_letters {
     return is_capital_and_period(words, at + 2)
   }
 
@@ -161,7 +161,7 @@ fn is_lone_capital(word: Word) -> Bool {
 }
 
 // Whether a single sign joins this word to a letter or a digit before it, as in "USB-C".
-fn is_joined(words: [Word], at: Size) -> Bool {
+fn is_linked_by_sign(words: [Word], at: Size) -> Bool {
   [.., stem, sign, word] = words[..at + 1] else return false
   stem.kind is :letters | :digits
     and sign.text is "+" | "-" | "&" | "/"
@@ -186,7 +186,7 @@ fn is_trailing(words: [Word], at: Size, is_unspaced: Bool) -> Bool {
   word = words[at]
   if stop_at(words, at) is not none { return not word.follows_space or is_parted(words, at + 1) }
 
-  // French has a space before its closing quote. In German the same mark opens, and touches a word.
+  // French has a space before its closing quote. In German the same sign opens, and touches a word.
   if word.follows_space {
     if word.text is "»" | "›" and is_parted(words, at + 1) { return true }
     return word.ends_quote and words[at + 1].kind != :letters

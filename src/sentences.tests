@@ -191,10 +191,10 @@ test "capitals match only if all of the abbreviation is there, and in capitals" 
     == "See OP. cit.|NOW.|See OP. CIT.|Then go."
 }
 
-test "no mark before its first word hides a sentence's start, except one that goes on with a clause" {
-  marks = chars_with("Punctuation") + chars_with("Symbol").filter(c => c != '<')
+test "no sign before its first word hides a sentence's start, except one that goes on with a clause" {
+  signs = chars_with("Punctuation") + chars_with("Symbol").filter(c => c != '<')
   times = each(1, 3)
-  hiding = marks.filter(mark => pieces_of("One. {"{mark}".repeat(times)}Two", "").size != 2)
+  hiding = signs.filter(sign => pieces_of("One. {"{sign}".repeat(times)}Two", "").size != 2)
   expect hiding == [',', ':', ';', '،', '、', '，']
 }
 

@@ -12,8 +12,8 @@ pub data Word {
   end: Size,
   follows_space: Bool,
   follows_line_break: Bool,
-  is_in_mark: Bool = false,  // whether it's part of a footnote mark that hangs on a stop
-  ends_quote: Bool = false,  // whether it's a closing », or a placeholder just before one
+  is_in_footnote_mark: Bool = false,  // whether it's part of a footnote mark that hangs on a stop
+  ends_quote: Bool = false,           // whether it's a closing », or a placeholder just before one
 }
 
 fn kind_of(category: unicode.Category) -> Kind {

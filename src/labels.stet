@@ -16,7 +16,7 @@ const max_digits = 3
 // Returns the positions of all the words in labels. A number at a sentence's end looks just like
 // one, so labels have to stand where an item could start, and to count up. `is_stop` tells
 // a word that can end a sentence from the period in "Fig. 1".
-pub fn labels_in(words: [Word], is_stop: fn(Size) -> Bool) -> Set<Size> {
+pub fn positions_in(words: [Word], is_stop: fn(Size) -> Bool) -> Set<Size> {
   var found = Set<Size>(), awaited = Map<Text, Label>()
   for period in 1..words.size {
     label = label_at(words, period) else continue
@@ -36,8 +36,8 @@ pub fn labels_in(words: [Word], is_stop: fn(Size) -> Bool) -> Set<Size> {
 pub fn looks_like_label(words: [Word], at: Size) -> Bool { label_at(words, at + 1) is not none }
 
 fn label_at(words: [Word], period: Size) -> Label? {
-  mark = try words.get(period)
-  if mark.text != "." or mark.follows_space or not is_parted(words, period + 1) { return none }
+  word = try words.get(period)
+  if word.text != "." or word.follows_space or not is_parted(words, period + 1) { return none }
   last = words[period - 1]
   if last.kind == :letters {
     next = letters_after(last.text)
@@ -94,11 +94,11 @@ fn starts_line(words: [Word], at: Size) -> Bool {
 // An item starts a line, or follows the end of a sentence or a clause. The last of "1, 2" doesn't.
 fn could_start_item(words: [Word], at: Size, is_stop: fn(Size) -> Bool) -> Bool {
   if starts_line(words, at) { return true }
-  mark = words[..at].find_last_where(word => not is_quote_or_bracket(word)) else return true
-  words[at].follows_space and match words[mark].text {
+  before = words[..at].find_last_where(word => not is_quote_or_bracket(word)) else return true
+  words[at].follows_space and match words[before].text {
     ":" | ";" => true
-    "," => words.get(mark - 1)?.kind != :digits
-    else => is_stop(mark)
+    "," => words.get(before - 1)?.kind != :digits
+    else => is_stop(before)
   }
 }
 
