@@ -111,7 +111,7 @@ fn cut_in(gap: [Token], apostrophes: Size) -> Size {
         cut = at
         is_in_space = true
       }
-      :placeholder(_) if not is_in_space => cut = at + 1
+      :standalone(_) if not is_in_space => cut = at + 1
       else => {}
     }
   }

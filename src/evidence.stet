@@ -20,7 +20,7 @@ pub fn Sentence.of(tokens: [Token], words: [Word], tag_key: fn(Size) -> Text) ->
   }
 
   for token in tokens {
-    if token is :open(tag) | :placeholder(tag) { anchors.add(:tag(tag_key(tag))) }
+    if token is :open(tag) | :standalone(tag) { anchors.add(:tag(tag_key(tag))) }
   }
 
   Sentence { length: length_of(tokens), anchors }

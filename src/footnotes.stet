@@ -32,7 +32,7 @@ pub fn end_of(tokens: [Token], start: Size) -> Size {
         is_empty = just_opened.swap_remove(tag)
         if not is_empty and around_digits.has(tag) and last == :digit { end = text_end }
       }
-      :placeholder(_) => follows_placeholder = true
+      :standalone(_) => follows_placeholder = true
       :char(c) => {
         symbol = symbol_of(c)
         match symbol {

@@ -9,8 +9,8 @@ pub type Partners { begin: Element, end: Element }
 
 pub type Tag =
   | paired(Partners)
-  | around(Element)  // <hi>, without its children
-  | alone(Element)   // <ph>, <it> and <ut>
+  | around(Element)      // <hi>, without its children
+  | standalone(Element)  // <ph>, <it> and <ut>
 
 // The segment's tokens refer to `tags` by position.
 pub data Formatted { segment: Segment, tags: List<Tag> }
@@ -27,7 +27,7 @@ type Builder {
     every each in all {
       each.begin.name == "bpt"
         and id_of(each.begin) == id
-        and @tokens.get(each.at) is some(:placeholder(_) | :open(_))
+        and @tokens.get(each.at) is some(:standalone(_) | :open(_))
     }
   }
 
@@ -101,12 +101,12 @@ fn Builder.add_code(edit self, take element: Element) {
   if element.name == "bpt" {
     // It counts as isolated until its partner turns up.
     waiting = Waiting { begin: element, tag: @tags.size, at: @tokens.size }
-    @add_alone(isolated(element))
+    @add_standalone(isolated(element))
     @waiting.get_or_insert(id_of(waiting.begin), []).push(waiting)
   } else if element.name == "ept" {
     @add_end(element)
   } else {
-    @add_alone(element)
+    @add_standalone(element)
   }
 }
 
@@ -114,15 +114,15 @@ fn Builder.add_end(edit self, end: Element) {
   proved require end.name == "ept"
   claim text_in(@tokens) == text_in(old @tokens)
 
-  partner = @waiting.get_or_insert(id_of(end), []).pop() else return @add_alone(isolated(end))
+  partner = @waiting.get_or_insert(id_of(end), []).pop() else return @add_standalone(isolated(end))
   @tags[partner.tag] = :paired(Partners { begin: partner.begin, end })
   @tokens[partner.at] = :open(partner.tag)
   @tokens.push(:close(partner.tag))
 }
 
-fn Builder.add_alone(edit self, take element: Element) {
-  @tokens.push(:placeholder(@tags.size))
-  @tags.push(:alone(element))
+fn Builder.add_standalone(edit self, take element: Element) {
+  @tokens.push(:standalone(@tags.size))
+  @tags.push(:standalone(element))
 }
 
 // The <it> that stands for a <bpt> or an <ept> with no partner.
@@ -163,7 +163,7 @@ pub fn Formatted.has_unpaired_tag(self) -> Bool {
   @tags.any(tag => match tag {
     :paired(both) => has_unpaired(both.begin) or has_unpaired(both.end)
     :around(_) => false
-    :alone(element) => has_unpaired(element)
+    :standalone(element) => has_unpaired(element)
   })
 }
 
@@ -171,10 +171,11 @@ fn has_unpaired(element: Element) -> Bool {
   element.name is "it" | "ut" or element.descendants().any(inner => inner.name is "it" | "ut")
 }
 
-// Whether the token stands for something, such as a line break, and isn't unpaired formatting.
+// A placeholder stands for something, such as a line break. An <it> or a <ut> stands alone too, but
+// it's formatting.
 pub fn Formatted.is_placeholder(self, token: Token) -> Bool {
-  token is :placeholder(tag)
-    and not (@tags.get(tag) is some(:alone(element)) and element.name is "it" | "ut")
+  token is :standalone(tag)
+    and not (@tags.get(tag) is some(:standalone(element)) and element.name is "it" | "ut")
 }
 
 // Cuts the text before each of these tokens.
@@ -206,7 +207,7 @@ fn has_sub(element: Element) -> Bool { element.descendants().any(inner => inner.
 // What a tag shares with its counterpart in the other language: TMX's x, or else its code.
 pub fn Tag.key(self) -> Text {
   match self {
-    :paired(Partners { begin: element, .. }) | :around(element) | :alone(element) => {
+    :paired(Partners { begin: element, .. }) | :around(element) | :standalone(element) => {
       if element.attributes.get("x") is some(link) { return "x {link}" }
       "{element.name} {element.attributes.get("type") else ""} {element.text()}"
     }

@@ -16,7 +16,7 @@ pub fn tokens_of(text: Str) -> List<Token> {
       if tag.starts_with("/") {
         :close(number)
       } else if tag.ends_with("/") {
-        :placeholder(number)
+        :standalone(number)
       } else {
         :open(number)
       }
@@ -37,7 +37,7 @@ pub fn shown(tokens: [Token]) -> Text {
       :char(c) => "{c}"
       :open(tag) => "<{tag}>"
       :close(tag) => "</{tag}>"
-      :placeholder(tag) => "<{tag}/>"
+      :standalone(tag) => "<{tag}/>"
     })
     .join("")
 }

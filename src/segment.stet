@@ -8,7 +8,7 @@ pub type Token =
   | char(Char)
   | open(Size)
   | close(Size)
-  | placeholder(Size)  // something that isn't text, such as a picture or a footnote mark
+  | standalone(Size)  // a placeholder, such as a picture, or else a tag that has no partner
 
 pub fn Token.is_tag(self) -> Bool { self is :open(_) | :close(_) }
 
@@ -45,7 +45,7 @@ pub spec fn is_balanced(tokens: [Token]) -> Bool {
 
 // Everything but the formatting.
 pub spec fn wording(tokens: [Token]) -> [Token] {
-  tokens.filter(token => token is :char(_) | :placeholder(_))
+  tokens.filter(token => token is :char(_) | :standalone(_))
 }
 
 pub spec fn Piece.wording(self) -> [Token] { @before + wording(@body.tokens) + @after }
@@ -59,7 +59,7 @@ pub spec fn joined(pieces: [Piece]) -> [Token] {
   joined(pieces[..pieces.size - 1]) + last.wording()
 }
 
-// Each placeholder and each character but whitespace, with the tags that are open around it.
+// Each standalone token and each character but whitespace, with the tags that are open around it.
 pub spec fn formatting(start: [Size], tokens: [Token]) -> [(Token, [Size]?)] {
   last = tokens.last() else return []
   earlier = tokens[..tokens.size - 1]
@@ -172,7 +172,7 @@ fn empty_pairs_range(tokens: [Token]) -> (Size, Size)? {
 fn without_tags(tokens: [Token]) -> List<Token> {
   claim result == wording(tokens)
 
-  tokens.filter(token => token is :char(_) | :placeholder(_))
+  tokens.filter(token => token is :char(_) | :standalone(_))
 }
 
 // Makes the next tokens of a segment stand by themselves. `open` holds the tags that are open on

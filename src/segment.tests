@@ -65,7 +65,7 @@ test "each letter keeps its formatting, wherever the cuts are" (steps: List<Step
     match step {
       :letter => tokens.push(:char('a'))
       :space => tokens.push(:char(' '))
-      :picture => tokens.push(:placeholder(tokens.size))
+      :picture => tokens.push(:standalone(tokens.size))
       :open => {
         open.push(tokens.size)
         tokens.push(:open(tokens.size))

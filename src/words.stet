@@ -2,6 +2,7 @@
 import unicode
 import ./segment { Token }
 
+// A paragraph with an unpaired tag is never read as words, so a standalone token is a placeholder.
 pub type Kind = letters | digits | punctuation | placeholder
 
 // `start` and `end` are positions among the segment's tokens.
@@ -49,7 +50,7 @@ pub fn words_of(tokens: [Token]) -> List<Word> {
     end = start + 1
     match token {
       :open(_) | :close(_) => continue
-      :placeholder(_) => words.push(Word {
+      :standalone(_) => words.push(Word {
         kind: :placeholder,
         text: "",
         start,

@@ -55,7 +55,7 @@ spec fn is_opening(part: [u8], tag: Size, tags: [Tag], ids: Ids) -> Bool {
     :paired(both) =>
       ids.get((tag, id_of(both.begin))) is some(id) and is_element(part, both.begin, id)
     :around(element) => is_start_tag(part, element)
-    :alone(element) => is_element(part, element, none)
+    :standalone(element) => is_element(part, element, none)
   }
 }
 
@@ -66,7 +66,7 @@ spec fn is_closing(part: [u8], tag: Size, tags: [Tag], ids: Ids) -> Bool {
     :paired(both) =>
       ids.get((tag, id_of(both.begin))) is some(id) and is_element(part, both.end, id)
     :around(element) => part == "</{element.name}>".bytes
-    :alone(_) => false
+    :standalone(_) => false
   }
 }
 
@@ -76,7 +76,7 @@ spec fn PairWriter.wrote(self, content: Text, tokens: [Token], tags: [Tag]) -> B
     and every at, token in tokens {
       match token {
         :char(c) => @parts[at] == xml.escaped(c)
-        :open(tag) | :placeholder(tag) => is_opening(@parts[at], tag, tags, @ids)
+        :open(tag) | :standalone(tag) => is_opening(@parts[at], tag, tags, @ids)
         :close(tag) => is_closing(@parts[at], tag, tags, @ids)
       }
     }
@@ -106,7 +106,7 @@ pub fn PairWriter.write(edit self, segment: Segment, tags: [Tag]) -> Text {
     spec start = out.size
     match token {
       :char(c) => xml.add_char(edit out, c)
-      :open(tag) | :placeholder(tag) => out.add(@opening(tag, tags))
+      :open(tag) | :standalone(tag) => out.add(@opening(tag, tags))
       :close(tag) => out.add(@closing(tag, tags))
     }
 
@@ -123,7 +123,7 @@ fn PairWriter.opening(edit self, tag: Size, tags: [Tag]) -> Text {
   match tags[tag] {
     :paired(both) => @renumbered(both.begin, tag).source()
     :around(element) => @renumbered(element, tag).start_tag()
-    :alone(element) => @renumbered(element, tag).source()
+    :standalone(element) => @renumbered(element, tag).source()
   }
 }
 
@@ -133,7 +133,7 @@ fn PairWriter.closing(edit self, tag: Size, tags: [Tag]) -> Text {
   match tags[tag] {
     :paired(both) => @renumbered(both.end, tag).source()
     :around(element) => "</{element.name}>"
-    :alone(_) => panic("a placeholder is never closed")
+    :standalone(_) => panic("a standalone element is never closed")
   }
 }
 
