@@ -1,6 +1,6 @@
 // One language's abbreviations, whose periods don't end a sentence.
 import unicode
-import ./words { Word, words_of }
+import ./words { Word, next_word, previous_word, words_of }
 
 // One period of a listed abbreviation, with the words that have to stand around it.
 // `is_in_capitals` means that the list spells it otherwise.
@@ -91,15 +91,6 @@ fn Pattern.matches(self, words: [Word], period: Size) -> Bool {
 
 fn is_match(word: Word, expected: Str) -> Bool {
   word.text == expected or (expected == any_number and word.kind == :digits)
-}
-
-// These two pass over placeholders, which may stand for spaces.
-fn previous_word(words: [Word], at: Size) -> Size? {
-  words[..at].find_last_where(word => word.kind != :placeholder)
-}
-
-fn next_word(words: [Word], at: Size) -> Size? {
-  at + 1 + try words[at + 1..].find_where(word => word.kind != :placeholder)
 }
 
 // Whether the word or number after the period has a lower-case letter. A footnote mark doesn't

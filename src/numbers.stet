@@ -1,7 +1,7 @@
 // Reads a sentence's numbers so that their spelling doesn't matter. Digits can't always tell a
 // price from a time or a date, so each is taken as a row of parts: 1,200.50 has 1200 and 50.
 import unicode
-import ./words { Word }
+import ./words { Word, next_word }
 
 // Each part is digits in ASCII, or a fraction below 1 such as "0.05".
 type Number { parts: List<Text> }
@@ -106,8 +106,8 @@ fn is_short_number(words: [Word], at: Int) -> Bool {
 fn hours_of_day(words: [Word], at: Size) -> List<Text> {
   if not is_time(words, at) or (at >= 2 and is_time(words, at - 2)) { return [] }
   hour = words[at].text.to_int() else return []
-  end = if is_time(words, at + 2) { at + 5 } else { at + 3 }  // It may have seconds.
-  match half_of_day(words[end..]) {
+  last = if is_time(words, at + 2) { at + 4 } else { at + 2 }  // It may have seconds.
+  match half_of_day(words, last) {
     some(:pm) if hour < 12 => ["{hour + 12}"]
     some(:am) if hour == 12 and words[at + 2].text == "00" => ["0", "24"]
     else => []
@@ -121,9 +121,9 @@ fn is_time(words: [Word], at: Size) -> Bool {
 
 type HalfOfDay = am | pm
 
-// Reads "pm" or "P.M.", after any placeholders.
-fn half_of_day(words: [Word]) -> HalfOfDay? {
-  start = try words.find_where(word => word.kind != :placeholder)
+// Reads "pm" or "P.M." after the last digits of a time.
+fn half_of_day(words: [Word], last_digits: Size) -> HalfOfDay? {
+  start = try next_word(words, last_digits)
   var letters = words[start].text.lower_ascii()
   if letters.size == 1 and words[start..] is [_, period, second, ..] and period.text == "." {
     letters.add(second.text.lower_ascii())

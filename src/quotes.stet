@@ -1,6 +1,6 @@
 // Tells French's closing » from German's opening one. Both have a space before them, and either may
 // touch a bracket, a sign or a placeholder, so it takes the paragraph's other quotes to decide.
-import ./words { Word, is_parted }
+import ./words { Word, is_parted, previous_word }
 
 fn is_left(word: Word) -> Bool { word.text is "«" | "‹" }
 
@@ -17,7 +17,7 @@ pub fn find_ends(edit words: [Word]) {
       if open != 0 or not touches_text_before(words, at) { open += 1 }
     } else if is_right(words[at]) {
       if open > 0 {
-        start = (words[..at].find_last_where(word => word.kind != :placeholder) else -1) + 1
+        start = (previous_word(words, at) else -1) + 1
         for edit word in words[start..=at] { word.ends_quote = true }
       } else if at == last and touches_ending_after(words, at) {
         words[at].ends_quote = true

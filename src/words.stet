@@ -92,6 +92,16 @@ pub fn is_parted(words: [Word], at: Size) -> Bool {
   at >= words.size or words[at].follows_space or words[at - 1].kind == :placeholder
 }
 
+// The positions of the words before and after this one. Both pass over placeholders, which may
+// stand for spaces.
+pub fn previous_word(words: [Word], at: Size) -> Size? {
+  words[..at].find_last_where(word => word.kind != :placeholder)
+}
+
+pub fn next_word(words: [Word], at: Size) -> Size? {
+  at + 1 + try words[at + 1..].find_where(word => word.kind != :placeholder)
+}
+
 // Makes two words of one, at a position among the tokens that's inside it.
 pub fn Word.split_at(self, tokens: [Token], at: Size) -> (Word, Word) {
   (head, tail) = (words_of(tokens[@start..at])[0].text, words_of(tokens[at..@end])[0].text)
