@@ -1,32 +1,7 @@
 import random { Rng }
-import ./notation { segment_of, shown, tokens_of }
-import ./segment { Piece, plain_text }
-
-const list = """
-  // Titles
-  Dr.
-  approx
-  e.g.
-  z. B.
-  No. #
-  #. März
-  """
-
-fn pieces_of(text: Str, list_text: Str) -> List<Piece> {
-  var abbreviations = Abbreviations.new()
-  abbreviations.add_list(list_text)
-  whole = segment_of(text)
-  words = words_in(whole.tokens)
-  cuts = later_starts(words, abbreviations).map(start => cut_before(whole.tokens, words, start))
-  whole.cut(cuts)
-}
-
-// Shows the sentences with a | between them.
-fn split(text: Str, list_text: Str = list) -> Text {
-  pieces_of(text, list_text).map(piece => shown(piece.body.tokens)).join("|")
-}
-
-fn check(expected: Str) { expect split(expected.replace("|", " ")) == expected }
+import ./notation { shown, tokens_of }
+import ./segment { plain_text }
+import ./splitting { chars_with, check, last_sentence, pick, pieces_of, split, usual_list }
 
 test "a stop before a new sentence ends one" {
   check("It rains.|Does it?|Yes!|Really?!|Well…|30 people came.|iPhones sold out.")
@@ -48,13 +23,6 @@ test "other stops don't" {
   check("Wait . . .|Now go.")
 }
 
-test "a list's number stays with its item" {
-  check("Do the following:\n1. Open the lid.|2. Fill the tank.")
-  check("1. Open the lid<1/>2. Fill the tank<2/>3. Wait")
-  check("IV. Results of the study")
-  check("a. Open the lid.|b. Fill the tank.")
-}
-
 test "the period of a capital that's no initial is like any other" {
   check("Use 230 V. or less.|Open A/B.txt now.|Press Ctrl+S.<1/>|Go.")
   expect split("Use 230 V. Press Ctrl+S. Go.", list_text: "V.\ns.")
@@ -70,31 +38,6 @@ test "the rule for initials has its limits" {
   check("It is {each("230 V", "4K", "USB-C")}. J. Smith says so.")
   check("It is 20 °C.|J. Smith says so.")
   check("See page 5<1/>A. Smith wrote it.")
-}
-
-test "listed abbreviations don't end a sentence" {
-  check("Ask Dr. Lee.|It's approx. 5 km.|Approx. 3 are paved.")
-  check("Take fruit, e.g. Apples.|Nimm z. B. Äpfel, z.B. Boskop.")
-  expect split("Ask Dr. Lee.", list_text: "") == "Ask Dr.|Lee."
-}
-
-test "an abbreviation matches whole words, and only with all of its words" {
-  check("See No. 5.|No.|That's all.")
-  check("Es war am 3. März.|Wir waren 3.|Dann 4.")
-  check("It's inapprox.|Take a z.|Go.")
-}
-
-test "an abbreviation or two initials may touch a script without capitals" {
-  neighbor = each("作曲家", "は", "サーバー", "작곡가", "ที่", "و")
-  check("{neighbor}{each("Dr. Lee", "No. 5", "e.g. Bach", "J. S. Bach")}.|Go.")
-
-  // One capital is no initial there, as in "vitamin C".
-  check("{neighbor}C.|Go.")
-}
-
-test "a list may have a byte-order mark, CR LF and lines with no words" {
-  expect split("Ask Dr. Lee. Go.", list_text: "\u{feff}Dr.\r\n.\r\n\u{a0}\r\n")
-    == "Ask Dr. Lee.|Go."
 }
 
 test "closing quotes and brackets stay with their sentence" {
@@ -113,18 +56,6 @@ test "Greek, Georgian, Burmese and technical Japanese have sentences too" {
   expect split("今日は雨です．家にいます．") == "今日は雨です．|家にいます．"
 }
 
-fn chars_with(property: Str) -> List<Char> {
-  ranges = unicode.property_ranges(property) else panic("Unicode has this property")
-  var chars = List<Char>()
-  for range in ranges.chunks(2) {
-    for code in range[0]..=range[1] {
-      chars.push(Char.of(u32(code)) else panic("it's a character"))
-    }
-  }
-
-  chars
-}
-
 test "every stop in Unicode ends a sentence, except those that mostly do another job" {
   missed = chars_with("Sentence_Terminal").filter(stop => not split("One{stop} Two").contains("|"))
 
@@ -139,58 +70,6 @@ test "a sentence can start with any letter, in the form that a first letter has"
   expect firsts.filter(first => split("One. {first}{first}") != "One.|{first}{first}") == []
 }
 
-test "a listed abbreviation never ends a sentence in text that's all capitals" {
-  (listed, written) = each(
-    ("approx", "APPROX. TEN"),
-    ("Fig. #", "FIG. 3"),
-    ("#. März", "3. MÄRZ"),
-    ("op. cit.", "OP. CIT. TEN"),
-    ("z. Zt.", "Z.ZT. ZEHN"),
-    ("Dipl.-Ing.", "DIPL.-ING. MEIER"),
-    ("gemäß.", "GEMÄSS. ZEHN"),
-    ("gemäß.", "GEMÄẞ. ZEHN"),
-    ("Şti.", "ŞTİ. ON"),
-    ("άρθ.", "ΑΡΘ. 5"),
-    ("réf.", "RÉF. Nº 5"),
-    ("réf.", "REF. Nº 5"),
-    ("стр.", "СТР. «ДВА»"),
-  )
-  expect split("SEE {written} NOW. GO.", list_text: listed) == "SEE {written} NOW.|GO."
-}
-
-test "an abbreviation matches in capitals, whichever letters it has" {
-  letters = chars_with("Changes_When_Uppercased").filter(c => unicode.is_letter(c))
-  missed = letters.filter(c => split(unicode.upper("see xx{c}. now"), "xx{c}.").contains("|"))
-  expect missed == []
-}
-
-test "the next word decides whether capitals are an abbreviation, whatever stands before it" {
-  gap = each(" ", "\n", " “", ") (", " — ", "<1/> ", " <1></1>")
-  (word, count) = each(
-    ("TEN", 1),
-    ("A map", 1),
-    ("10 Euro", 1),
-    ("3a", 1),
-    ("½ Cup", 1),
-    ("東京", 1),
-    ("The", 2),
-    ("McKAY", 2),
-    ("É\u{301}té", 2),
-    ("Мы", 2),
-  )
-  expect pieces_of("It is CA.{gap}{word} now.", "ca.").size == count
-
-  // As it's listed, or with just a capital first letter, it needs no such word.
-  expect pieces_of("It is {each("ca", "Ca", "USA")}.{gap}{word} now.", "ca.\nUSA.").size == 1
-}
-
-test "capitals match only if all of the abbreviation is there, and in capitals" {
-  check("SEE NO. 5.|NO.|THAT'S ALL.")
-  check("IT IS {each("APProx", "aPPROX", "INAPPROX")}.|GO.")
-  expect split("See OP. cit. NOW. See OP. CIT. Then go.", list_text: "op. cit.")
-    == "See OP. cit.|NOW.|See OP. CIT.|Then go."
-}
-
 test "no sign before its first word hides a sentence's start, except one that goes on with a clause" {
   signs = chars_with("Punctuation") + chars_with("Symbol").filter(c => c != '<')
   times = each(1, 3)
@@ -203,11 +82,6 @@ fn could_close(c: Char) -> Bool {
   is_terminal(c)
     or c is '…' | '\u{37e}'
     or unicode.category(c) is :close_punctuation | :final_punctuation
-}
-
-fn last_sentence(text: Str) -> Text {
-  pieces = pieces_of(text, "")
-  shown(pieces[pieces.size - 1].body.tokens)
 }
 
 test "whatever else opens a sentence after a line break does so after a placeholder" {
@@ -232,8 +106,6 @@ test "tags don't hide a sentence end or an abbreviation" {
   check("Stop.<1/>|<2/>Go.<3></3>|<4></4>Run.")
   expect split("Stop.<1/>“Go.”") == "Stop.<1/>|“Go.”"
 }
-
-fn pick(edit rng: Rng, choices: [Str]) -> Text { choices[rng.below(choices.size)] }
 
 fn draw_capital(edit rng: Rng) -> Text { pick(edit rng, ["A", "V", "É", "Ω", "Ж"]) }
 
@@ -318,53 +190,6 @@ test "a capital hides a sentence's end only if it's an initial, whatever the tag
   expect texts.join("|") == expected.join("|{space}")
 }
 
-fn draw_list_numbers(edit rng: Rng) -> List<Text> {
-  all = pick(edit rng, [
-    "1 2 3 4",
-    "8 9 10 11",
-    "١ ٢ ٣ ٤",
-    "3.1 3.2 3.3 3.4",
-    "a b c d",
-    "h i j k",
-    "а б в г",
-    "i ii iii iv",
-    "I II III IV",
-    "VIII IX X XI",
-  ])
-
-  all.words().list()[..2 + rng.below(3)].map(number => "{number}")
-}
-
-// Draws a list with a | at each sentence's end. An item with no stop runs on into the next.
-fn draw_list(edit rng: Rng) -> Text {
-  var text = pick(edit rng, ["", "Do this: ", "Do this:\n", "Steps\n", "Steps<1/>", "Read on.|"])
-  numbers = draw_list_numbers(edit rng)
-  for at, number in numbers {
-    if at > 0 {
-      text += pick(edit rng, [".|", "!|", ".”|", "; ", ", ", "\n", "\n  ", "<1/>"])
-    }
-
-    text += "{number}. {pick(edit rng, ["Open the lid", "fill it", "Add 2 cups"])}"
-  }
-
-  "{text}."
-}
-
-test "a list's numbers end no sentence, however they're written and laid out" (seed: u64) {
-  var rng = random.new(seed)
-  check("{draw_list(edit rng)}|That's all.")
-}
-
-test "a number that isn't a list's can end a sentence" {
-  check("Minimum: 1.|Default: 2.|Go.")
-  check("1. Set it to 2.|Then let x = 3.|Go.")
-  check("See No. 1.|Then see No. 2.|Read § 1.|Then read § 2.|Go.")
-  check("It takes 230\nV.|It uses 60\nW.|Go.")
-  check("See pages 1, 2.|Or 1, 3.|Go.")
-  check("It began in\n2019.|It ended in\n2020.|That's all.")
-  check("It was Henry\nIV.|He had plan b.|Go.")
-}
-
 // Draws one or more footnote marks that touch each other.
 fn draw_marks(edit rng: Rng) -> Text {
   var marks = ""
@@ -419,7 +244,7 @@ fn text_size(text: Str) -> Size { tokens_of(text).count(token => not token.is_ta
 // Where each sentence ends, not counting tags.
 fn cuts_in(text: Str) -> List<Size> {
   var cuts = List<Size>(), end: Size = 0
-  for piece in pieces_of(text, list) {
+  for piece in pieces_of(text, usual_list) {
     end += text_size(shown(piece.before + piece.body.tokens + piece.after))
     cuts.push(end)
   }
@@ -445,38 +270,6 @@ test "footnote marks stay with the sentence before, and move no sentence's end" 
   }
 
   expect cuts_in(marked) == expected
-}
-
-test "an abbreviation matches across placeholders just where it does across spaces" (seed: u64) {
-  var rng = random.new(seed)
-  listed = "Dr.\nNo. #\n#. März\nz. Zt.\net al.\nop. cit.\nDipl.-Ing.\nRef. [#]\nA. Turing"
-  for (written, is_listed) in [
-    ("Dr._Lee", true),
-    ("Dr_._Lee", true),
-    ("No._5", true),
-    ("NO._5_TEN", true),
-    ("3._März", true),
-    ("3_._MÄRZ", true),
-    ("z._Zt._Zehn", true),
-    ("Lee_et_al._Ten", true),
-    ("OP._CIT._TEN", true),
-    ("Dipl._-_Ing._Meier", true),
-    ("Ref._[_1_]_Ten", true),
-    ("1950 A._Turing", true),
-    ("No._Ten", false),
-    ("3._Mai", false),
-    ("Lee_al._Ten", false),
-    ("OP._CIT._Ten", false),
-  ] {
-    var text = "SEE"
-    for part in written.split('_') {
-      text += pick(edit rng, [" ", "<1/>", " <1/>", "<1/> ", "<1/><2/>", "<3><1/> </3>\n<2/>"])
-        + part
-    }
-
-    expect (text, pieces_of("{text} now. Go.", listed).size)
-      == (text, if is_listed { 2 } else { 3 })
-  }
 }
 
 // Text that may stand before a quote, including quotes that belong to another paragraph.
@@ -552,8 +345,3 @@ test "a raised mark may touch the number after it" {
 test "a mark's tags may hold a placeholder after its digits" { check("Stop.<1>1<2/></1>|Go.") }
 
 test "any text can be split" (text: Text) { _ = split(text.replace("<", ""), list_text: text) }
-
-test "a listed line with thousands of periods is no trouble" {
-  line = each(".", "a.").repeat(1792)
-  expect split(line, list_text: line) == line
-}
