@@ -6,7 +6,14 @@ fn is_left(word: Word) -> Bool { word.text is "«" | "‹" }
 
 fn is_right(word: Word) -> Bool { word.text is "»" | "›" }
 
-// Sets `ends_quote` on each » that seems to close a quote.
+// Whether this word, which has a space before it, closes a quote. What touches it counts first, and
+// then what `find_ends` found. That can't settle it, since footnote marks are left out only later.
+pub fn is_closing(words: [Word], at: Size) -> Bool {
+  if is_right(words[at]) and is_parted(words, at + 1) { return true }
+  words[at].may_end_quote and words[at + 1].kind != :letters
+}
+
+// Sets `may_end_quote` on each » that closes a quote, to go by the paragraph's other quotes.
 pub fn find_ends(edit words: [Word]) {
   last = words.find_last_where(word => is_left(word) or is_right(word)) else return
 
@@ -18,9 +25,9 @@ pub fn find_ends(edit words: [Word]) {
     } else if is_right(words[at]) {
       if open > 0 {
         start = (previous_word(words, at) else -1) + 1
-        for edit word in words[start..=at] { word.ends_quote = true }
+        for edit word in words[start..=at] { word.may_end_quote = true }
       } else if at == last and touches_ending_after(words, at) {
-        words[at].ends_quote = true
+        words[at].may_end_quote = true
       }
 
       if open > 0 or not (touches_text_before(words, at) or is_parted(words, at + 1)) { open -= 1 }

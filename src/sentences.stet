@@ -153,12 +153,7 @@ fn skip_trailing(words: [Word], stop: Size, is_unspaced: Bool) -> Size {
 fn is_trailing(words: [Word], at: Size, is_unspaced: Bool) -> Bool {
   word = words[at]
   if stop_at(words, at) is not none { return not word.follows_space or is_parted(words, at + 1) }
-
-  // French has a space before its closing quote. In German the same sign opens, and touches a word.
-  if word.follows_space {
-    if word.text is "»" | "›" and is_parted(words, at + 1) { return true }
-    return word.ends_quote and words[at + 1].kind != :letters
-  }
+  if word.follows_space { return quotes.is_closing(words, at) }
 
   c = word.first_char() else return word.kind == :placeholder
   match unicode.category(c) {

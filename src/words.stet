@@ -14,7 +14,7 @@ pub data Word {
   follows_space: Bool,
   follows_line_break: Bool,
   is_in_footnote_mark: Bool = false,  // whether it's part of a footnote mark that hangs on a stop
-  ends_quote: Bool = false,           // whether it's a closing », or a placeholder just before one
+  may_end_quote: Bool = false,        // set on a », and on the placeholders just before it
 }
 
 fn kind_of(category: unicode.Category) -> Kind {
