@@ -6,67 +6,22 @@ import ./initials { is_initial }
 import ./labels
 import ./quotes
 import ./segment { Token }
-import ./stops { Stop, is_trailing, skip_trailing, stop_at }
+import ./stops { skip_trailing, stop_at }
 import ./words { Word, is_parted, words_of }
 
 // Reads the words, and finds the ends of French quotes, and the footnote marks that touch a stop or
 // what hangs on it.
 pub fn words_in(tokens: [Token]) -> List<Word> {
-  var words = words_of(tokens), split_off = List<Word>()
+  var words = words_of(tokens)
   quotes.find_ends(edit words)
-
-  var stop: Stop? = none, marks_end: Size = 0
-  for at in 0..words.size {
-    if stop is not none and words[at].start >= marks_end and could_start_mark(words, at) {
-      marks_end = footnotes.end_of(tokens, words[at - 1].end)
-    }
-
-    if words[at].end <= marks_end {
-      words[at].is_in_footnote_mark = true
-    } else if words[at].start < marks_end {
-      // In Chinese or Japanese, a raised 1 may touch the next sentence's first number.
-      (mark, number) = words[at].split_at(tokens, marks_end)
-      words[at] = Word { ..mark, is_in_footnote_mark: true }
-      split_off.push(number)
-      stop = none
-    } else if words[at].kind != :punctuation {
-      stop = none
-    } else {
-      is_hanging = stop is not none and is_trailing(words, at, stop == :unspaced)
-      if not is_hanging { stop = stop_at(words, at) }
-    }
-  }
-
-  if split_off.is_empty() { words } else { (words + split_off).sorted_by(word => word.start) }
-}
-
-// Digits straight after a digit and a period are decimals, even if they have tags of their own.
-fn could_start_mark(words: [Word], at: Size) -> Bool {
-  if words[at].follows_space { return false }
-  [.., whole, period, decimals] = words[..=at] else return true
-  not (whole.kind == :digits
-    and period.text == "."
-    and not period.follows_space
-    and decimals.kind == :digits)
+  footnotes.find_marks(edit words, tokens)
+  words
 }
 
 // Returns the position of the first word of each sentence but the first. The words have to come
 // from `words_in`.
 pub fn later_starts(words: [Word], abbreviations: Abbreviations) -> List<Size> {
-  if not words.any(word => word.is_in_footnote_mark) { return starts_among(words, abbreviations) }
-
-  // Ends are judged as if the marks weren't there. But after a listed abbreviation, what looks like
-  // one may be the number in "No. 5" or "approx. 230 V".
-  var kept = List<Size>(), is_listed = false
-  for at, word in words {
-    if not word.is_in_footnote_mark {
-      is_listed = word.text == "." and abbreviations.covers(words, at)
-    }
-
-    if is_listed or not word.is_in_footnote_mark { kept.push(at) }
-  }
-
-  starts_among(kept.map(at => words[at]), abbreviations).map(start => kept[start])
+  footnotes.look_past_marks(words, abbreviations, rest => starts_among(rest, abbreviations))
 }
 
 fn starts_among(words: [Word], abbreviations: Abbreviations) -> List<Size> {
