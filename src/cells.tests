@@ -78,8 +78,6 @@ test "whitespace, tags and placeholders go at a mark as they do at a sentence's 
 ) {
   gap = picks.map(pick => in_gaps[pick % in_gaps.size]).join("")
   tokens = segment_of("<1>好。{gap}</1>好。").tokens
-  words = sentences.words_in(tokens)
-  ends = sentences.later_starts(words, Abbreviations.new())
   expect cuts_at(read("好。||好。").marks, tokens)
-    == ends.map(start => sentences.cut_before(tokens, words, start))
+    == sentences.find_boundaries(tokens, Abbreviations.new()).cuts
 }

@@ -9,22 +9,24 @@ import ./segment { Token }
 import ./stops { skip_trailing, stop_at }
 import ./words { Word, is_parted, words_of }
 
-// Reads the words, and finds the ends of French quotes, and the footnote marks that touch a stop or
-// what hangs on it.
-pub fn words_in(tokens: [Token]) -> List<Word> {
+// `starts` has the first word of each sentence but the first. `cuts` has the position among the
+// tokens at which to cut before each of those.
+pub data Boundaries { words: List<Word>, starts: List<Size>, cuts: List<Size> }
+
+pub fn find_boundaries(tokens: [Token], abbreviations: Abbreviations) -> Boundaries {
   var words = words_of(tokens)
+
+  // A footnote mark may hang on a closing quote, so the quotes come first.
   quotes.find_ends(edit words)
   footnotes.find_marks(edit words, tokens)
-  words
+  starts =
+    footnotes.look_past_marks(words, abbreviations, rest => later_starts(rest, abbreviations))
+  cuts = starts.map(start => cut_before(tokens, words, start))
+  Boundaries { words, starts, cuts }
 }
 
-// Returns the position of the first word of each sentence but the first. The words have to come
-// from `words_in`.
-pub fn later_starts(words: [Word], abbreviations: Abbreviations) -> List<Size> {
-  footnotes.look_past_marks(words, abbreviations, rest => starts_among(rest, abbreviations))
-}
-
-fn starts_among(words: [Word], abbreviations: Abbreviations) -> List<Size> {
+// Returns the position of the first word of each sentence but the first.
+fn later_starts(words: [Word], abbreviations: Abbreviations) -> List<Size> {
   in_labels = labels.positions_in(
     words,
     at => stop_at(words, at) is not none and not is_abbreviated(words, at, abbreviations),
@@ -92,7 +94,7 @@ fn starts_in_lower_case(word: Word) -> Bool {
 
 // Returns the position among the tokens at which to cut before this word. That's in the whitespace
 // if there is any, so that a bookmark or a direction mark stays with the word that it touches.
-pub fn cut_before(tokens: [Token], words: [Word], start: Size) -> Size {
+fn cut_before(tokens: [Token], words: [Word], start: Size) -> Size {
   from = words[start - 1].end
   from + (tokens[from..words[start].start].find_where(token => token.is_space()) else 0)
 }

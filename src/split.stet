@@ -5,7 +5,7 @@ import ./cells { Mark }
 import ./evidence { Sentence }
 import ./inline { Formatted }
 import ./segment { Piece, joined, joined_formatting, part_start }
-import ./sentences
+import ./sentences { Boundaries }
 
 // Why a paragraph can't be aligned at all.
 pub table Obstacle  | message: Str {
@@ -27,10 +27,7 @@ fn find_sentences(text: Formatted, abbreviations: Abbreviations) -> Sentences {
     result.all[n].length == evidence.length_of(piece.body.tokens)
   }
 
-  tokens = text.segment.tokens
-  words = sentences.words_in(tokens)
-  starts = sentences.later_starts(words, abbreviations)
-  cuts = starts.map(start => sentences.cut_before(tokens, words, start))
+  Boundaries { words, starts, cuts } = sentences.find_boundaries(text.segment.tokens, abbreviations)
   var all = List<Sentence>()
   pieces = text.cut(cuts)
   for index, piece in pieces {

@@ -21,10 +21,7 @@ pub fn pieces_of(text: Str, list_text: Str) -> List<Piece> {
   var abbreviations = Abbreviations.new()
   abbreviations.add_list(list_text)
   whole = segment_of(text)
-  words = sentences.words_in(whole.tokens)
-  cuts = sentences.later_starts(words, abbreviations)
-    .map(start => sentences.cut_before(whole.tokens, words, start))
-  whole.cut(cuts)
+  whole.cut(sentences.find_boundaries(whole.tokens, abbreviations).cuts)
 }
 
 // Shows the sentences with a | between them.
