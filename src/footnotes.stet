@@ -42,8 +42,8 @@ pub fn look_past_marks(
 ) -> List<Size> {
   if not words.any(word => word.is_in_footnote_mark) { return find_starts(words) }
 
-  // After a listed abbreviation, what looks like one may be the number in "No. 5" or "approx. 230
-  // V".
+  // After a listed abbreviation, what looks like a footnote mark may be an ordinary number, as in
+  // "No. 5" or "approx. 230 V".
   var kept = List<Size>(), is_listed = false
   for at, word in words {
     if not word.is_in_footnote_mark {
