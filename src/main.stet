@@ -11,6 +11,7 @@ import ./decisions { Decisions }
 import ./export
 import ./remodel { Aligner, Outcome, Survey }
 import ./renamings
+import ./summary
 import ./encoding
 
 // Remodels TMX files of paragraph pairs as one TMX file of sentence pairs.
@@ -217,23 +218,18 @@ fn run(options: Options) {
   }
 
   save(options, outcome) catch io.Error(e) { fail Failure.write_failed("{e.unquoted()}") }
-  print_summary(options, cuts, outcome)
+  unused_rows = options.cuts.map(file => print_unused_rows(file, cuts, outcome))
+  io.print_error(summary.text(outcome, not options.rename_client.is_empty(), unused_rows))
 }
 
-fn print_summary(options: Options, cuts: Decisions, outcome: Outcome) {
-  var summary = outcome.summary()
-  if not options.rename_client.is_empty() {
-    summary.add("\nParagraphs with a renamed client: {outcome.renamed}")
-  }
-
-  file = options.cuts else return io.print_error(summary)
-  unused = cuts.rows_without(outcome.decided_wordings)
-  for row in unused {
+// Names each row whose decision decided no paragraph, and returns how many there are.
+fn print_unused_rows(file: cli.File, cuts: Decisions, outcome: Outcome) -> Size {
+  rows = cuts.rows_without(outcome.decided_wordings)
+  for row in rows {
     io.print_error("resegment: {file.text()}: row {row} decided no paragraph")
   }
 
-  io.print_error(summary)
-  io.print_error("Paragraphs decided by hand: {outcome.decided}\nDecisions not used: {unused.size}")
+  rows.size
 }
 
 // Prints the message on standard error, with any control characters escaped, and returns the code.

@@ -223,15 +223,3 @@ pub fn Outcome.add(edit self, file: Str, paragraph: Paragraph, aligner: Aligner)
   @sentence_pairs += found.source.size
   add_pieces(edit @memory, file, paragraph, [found.source, found.target], is_whole: false)
 }
-
-pub fn Outcome.summary(self) -> Text {
-  whole = @report.rows.count(row => row.reason is not none)
-  combined = @sentence_pairs + whole - @memory.entries.size
-  """
-    Paragraphs read: {@paragraphs}
-    Left whole and reported: {whole}
-    Sentence pairs from the rest: {@sentence_pairs}
-    Repeats combined: {combined}
-    Entries written: {@memory.entries.size}
-    """
-}
