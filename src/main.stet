@@ -1,18 +1,17 @@
 // resegment: the command line, and all of the reading and writing of files.
 import cli
 import io
-import scan
 import system
 import unicode
 import ./abbreviations { Abbreviations }
-import ./archive { Paragraph }
+import ./archive
 import ./clients { ClientRule }
 import ./decisions { Decisions }
+import ./encoding
 import ./export
-import ./remodel { Aligner, Outcome, Survey }
+import ./remodel { Archive, Outcome }
 import ./renamings
 import ./summary
-import ./encoding
 
 // Remodels TMX files of paragraph pairs as one TMX file of sentence pairs.
 data Options {
@@ -46,8 +45,6 @@ Options is cli.Cli {
 type Failure = damaged(Text) | unusable(Text) | write_failed(Text)
 
 const shared_output = "--out and --report need a file each"
-
-type Archive { name: Text, text: Text }
 
 // Only `io.read` reads a file. Only `save` changes one, and it's called after all has been read.
 claim never uses files except [io.read, io.list_names, io.stat, io.is_same_file, io.is_within, save]
@@ -118,57 +115,21 @@ fn read_cuts(options: Options) -> Decisions {
   }
 }
 
-fn each_paragraph(archives: [Archive], rule: ClientRule, visit: fn(Str, Paragraph)) {
-  for file in archives {
-    archive.each_paragraph(file.text, rule, paragraph => visit(file.name, paragraph)) catch e {
-      fail Failure.damaged(match e {
-        scan.ParseError(at) => "{file.name}:{at.line}:{at.column}: {at.message}"
-        TooDeep(_) => "{file.name}: its elements are nested too deeply"
-      })
-    }
-  }
-}
-
 fn remodel_archives(options: Options, rule: ClientRule, cuts: Decisions) -> Outcome {
   if io.is_within(options.out.path(), options.report.path()) {
     fail Failure.unusable(shared_output)
   }
 
   archives = read_archives(options)
-  var survey = Survey.new()
-  each_paragraph(archives, rule, (_, paragraph) => survey.add(paragraph))
-
-  var abbreviations = Map<Text, Abbreviations>()
-  for language in survey.languages() {
-    abbreviations[language] = read_abbreviations(language, options)
-  }
-
-  file_paragraphs(
+  remodel.run(
     archives,
     rule,
-    Aligner { survey, abbreviations, decisions: cuts },
+    cuts,
     options.report_all,
-  )
-}
-
-fn file_paragraphs(
-  archives: [Archive],
-  rule: ClientRule,
-  aligner: Aligner,
-  reports_all: Bool,
-) -> Outcome {
-  // Each paragraph that's read is filed, once.
-  claim before Outcome.add(so_far, _, paragraph, _) {
-    last archive.read_paragraph returned found
-      and identical(found, paragraph)
-      and so_far.paragraphs == archive.read_paragraph.calls.size - 1
+    language => read_abbreviations(language, options),
+  ) catch remodel.Damaged(damaged) {
+    fail Failure.damaged(damaged.message)
   }
-
-  claim if succeeds { result.paragraphs == archive.read_paragraph.calls.size }
-
-  var outcome = Outcome.new(reports_all)
-  each_paragraph(archives, rule, (name, paragraph) => outcome.add(name, paragraph, aligner))
-  outcome
 }
 
 // The report goes first, so that there are never new pairs without it.

@@ -1,8 +1,10 @@
-// Takes the archive through two passes. The first surveys its languages, and the second files each
-// paragraph in the memory, as sentence pairs or whole.
+// Takes the archives through two passes. The first surveys their languages, and the second files
+// each paragraph in the memory, as sentence pairs or whole.
+import scan
 import ./abbreviations { Abbreviations }
 import ./align { LengthRatio }
 import ./archive { Paragraph }
+import ./clients { ClientRule }
 import ./decisions { Decisions, Wording }
 import ./evidence { length_of }
 import ./filing { add_pieces, are_filings_of }
@@ -11,19 +13,74 @@ import ./report { Report }
 import ./segment { Piece }
 import ./split { Obstacle, Split }
 
+pub data Archive { name: Text, text: Text }
+
+// An archive isn't well-formed TMX. The message says which, and where.
+pub data Damaged { message: Text }
+
+// Only the first pass can tell which languages need abbreviations, so they're asked for after it.
+pub fn run<E>(
+  archives: [Archive],
+  rule: ClientRule,
+  decisions: Decisions,
+  reports_all: Bool,
+  abbreviations_for: fn(Str) -> Abbreviations fails E,
+) -> Outcome {
+  var survey = Survey.new()
+  each_paragraph(archives, rule, (_, paragraph) => survey.add(paragraph))
+
+  var abbreviations = Map<Text, Abbreviations>()
+  for language in survey.languages() { abbreviations[language] = abbreviations_for(language) }
+
+  file_paragraphs(archives, rule, Aligner { survey, abbreviations, decisions }, reports_all)
+}
+
+fn file_paragraphs(
+  archives: [Archive],
+  rule: ClientRule,
+  aligner: Aligner,
+  reports_all: Bool,
+) -> Outcome {
+  // Each paragraph that's read is filed, once.
+  claim before Outcome.add(so_far, _, paragraph, _) {
+    last archive.read_paragraph returned found
+      and identical(found, paragraph)
+      and so_far.paragraphs == archive.read_paragraph.calls.size - 1
+  }
+
+  claim if succeeds { result.paragraphs == archive.read_paragraph.calls.size }
+
+  var outcome = Outcome.new(reports_all)
+  each_paragraph(archives, rule, (name, paragraph) => outcome.add(name, paragraph, aligner))
+  outcome
+}
+
+fn each_paragraph(archives: [Archive], rule: ClientRule, visit: fn(Str, Paragraph)) {
+  for file in archives {
+    archive.each_paragraph(file.text, rule, paragraph => visit(file.name, paragraph)) catch e {
+      message = match e {
+        scan.ParseError(at) => "{file.name}:{at.line}:{at.column}: {at.message}"
+        TooDeep(_) => "{file.name}: its elements are nested too deeply"
+      }
+
+      fail Damaged { message }
+    }
+  }
+}
+
 // The ratios are by source and target language.
-pub type Survey { ratios: Map<(Text, Text), LengthRatio> }
+type Survey { ratios: Map<(Text, Text), LengthRatio> }
 
-pub fn Survey.new() -> Survey { Survey { ratios: Map() } }
+fn Survey.new() -> Survey { Survey { ratios: Map() } }
 
-pub fn Survey.add(edit self, paragraph: Paragraph) {
+fn Survey.add(edit self, paragraph: Paragraph) {
   [source, target] = paragraph.sides else return
   @ratios.get_or_insert((source.language, target.language), LengthRatio.new())
     .add_paragraph(length_of(source.text.segment.tokens), length_of(target.text.segment.tokens))
 }
 
 // The languages that need abbreviations.
-pub fn Survey.languages(self) -> Set<Text> {
+fn Survey.languages(self) -> Set<Text> {
   Set.of(@ratios.keys().flat_map(((source, target)) => [source, target]))
 }
 
@@ -136,7 +193,7 @@ pub type Outcome {
   claim @paragraphs == @memory.filings.count(filing => filing.occurrence.place.piece == 1)
   claim @sentence_pairs == @memory.filings.count(filing => not filing.key.pair.is_whole)
 
-pub fn Outcome.new(reports_all: Bool) -> Outcome {
+fn Outcome.new(reports_all: Bool) -> Outcome {
   Outcome {
     memory: Memory.new(),
     report: Report.new(),
@@ -149,7 +206,7 @@ pub fn Outcome.new(reports_all: Bool) -> Outcome {
   }
 }
 
-pub fn Outcome.add(edit self, file: Str, paragraph: Paragraph, aligner: Aligner) {
+fn Outcome.add(edit self, file: Str, paragraph: Paragraph, aligner: Aligner) {
   // Nothing that was filed before is lost.
   spec earlier = (old self).memory.filings
   claim @paragraphs == old @paragraphs + 1 and @memory.filings.size > earlier.size

@@ -1,19 +1,10 @@
 import csv
-import ./clients { ClientRule }
 import ./memory { Place }
 import ./samples { archive_of, blank_client, unit, yes }
 
 fn remodeled(units: [Text], reports_all: Bool = false) -> Outcome {
-  var survey = Survey.new(), outcome = Outcome.new(reports_all)
-  archive.each_paragraph(archive_of(units), ClientRule {}, paragraph => survey.add(paragraph))
-  abbreviations = Map.of(survey.languages().keys(), language => (language, Abbreviations.new()))
-  decisions = Decisions.new()
-  aligner = Aligner { survey, abbreviations, decisions }
-  archive.each_paragraph(archive_of(units), ClientRule {}, paragraph => {
-    outcome.add("a.tmx", paragraph, aligner)
-  })
-
-  outcome
+  archives = [Archive { name: "a.tmx", text: archive_of(units) }]
+  run(archives, ClientRule {}, Decisions.new(), reports_all, _ => Abbreviations.new())
 }
 
 fn listed(memory: Memory) -> List<Text> {
