@@ -13,6 +13,9 @@ import xml.etree.ElementTree as ElementTree
 
 import drawing
 import rejoin
+from model import read_originals
+from pieces import check_places, check_rejoins, read_pieces
+from segs import text_of
 
 rng = random.Random(1)
 
@@ -25,7 +28,7 @@ def run(*options):
     with open("report.csv", encoding="utf-8-sig", newline="") as file:
         rows = {(row["file"], int(row["paragraph"])): row for row in csv.DictReader(file)}
     assert list(rows) == list(originals)
-    pieces = rejoin.read_pieces(originals)
+    pieces = read_pieces(originals)
     for own in pieces.values():
         own.sort(key=lambda piece: piece[0]["piece"])
     return printed, rows, pieces
@@ -49,7 +52,7 @@ def written(own):
 
 def wordings(own):
     """Each piece's text in each language, without whitespace."""
-    return [tuple("".join(rejoin.text_of(seg).split()) for seg in tu.iter("seg")) for _, tu in own]
+    return [tuple("".join(text_of(seg).split()) for seg in tu.iter("seg")) for _, tu in own]
 
 
 def wording_at(where):
@@ -101,8 +104,8 @@ def check_deciding():
     decided = {where for where in alignable if wording_at(where) in decisions}
     for where, original in originals.items():
         own = pieces[where]
-        rejoin.check_places(original, own)
-        rejoin.check_rejoins(original, own)
+        check_places(original, own)
+        check_rejoins(original, own)
         if where not in decided:
             assert written(own) == written(usual[where]) and again[where] == report[where], where
         elif pairs := decisions[wording_at(where)]:
@@ -123,7 +126,7 @@ drawing.WORDS += ["-", "'+'", "=A1", "'no'", "a;@b", "'90s"]  # The report puts 
 archives = drawing.archives(rejoin.COUNT)
 for archive in archives:
     pathlib.Path(archive.name).write_bytes(archive.bytes())
-originals = rejoin.read_originals(archives, [], None)
+originals = read_originals(archives, [], None)
 _, report, usual = run()
 check_accepting()
 check_deciding()

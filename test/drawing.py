@@ -78,7 +78,7 @@ class Tags:
             return ""
         return self.closers.pop(self.rng.randrange(len(self.closers)) if self.may_overlap else -1)
 
-    def maybe_mark(self):
+    def maybe_textless(self):
         """A placeholder, a bookmark or two bookmarks that overlap."""
         roll = self.rng.random()
         if roll > 0.02:
@@ -101,7 +101,7 @@ def segment(sentences, seed, stray=""):
     stray_at = rng.randrange(len(words))
     for at, word in enumerate(words):
         middle = tags.rng.randint(1, 6)
-        out += [stray if at == stray_at else "", tags.maybe_mark(), tags.maybe_open()]
+        out += [stray if at == stray_at else "", tags.maybe_textless(), tags.maybe_open()]
         out += [escape(word[:middle]), tags.maybe_close(), tags.maybe_open(), escape(word[middle:])]
         out += [escape(rng.choice(SPACES), {"\r": "&#13;"}), tags.maybe_close()]
     return "".join(out + tags.closers[::-1])
