@@ -4,34 +4,26 @@
 An argument sets the number of paragraphs.
 """
 import csv
-import os
-import pathlib
 import random
 import re
-import subprocess
-import xml.etree.ElementTree as ElementTree
+import sys
 
+import command
 import drawing
-import rejoin
 from model import read_originals
-from pieces import check_places, check_rejoins, read_pieces
+from pieces import check_places, check_rejoins, read_pieces, written
 from segs import text_of
 
+FORMULAS = ["-", "'+'", "=A1", "'no'", "a;@b", "'90s"]  # The report puts a ' before some.
 rng = random.Random(1)
 
 
 def run(*options):
     """Returns what's printed, the report's rows, and each paragraph's pieces in order."""
-    command = [os.environ["PROGRAM"], *(archive.name for archive in archives), *options]
-    command += "-a lists -o out.tmx -r report.csv --report-all".split()
-    printed = subprocess.run(command, check=True, capture_output=True, text=True).stderr
-    with open("report.csv", encoding="utf-8-sig", newline="") as file:
-        rows = {(row["file"], int(row["paragraph"])): row for row in csv.DictReader(file)}
+    printed = command.run(archives, "--report-all", *options)
+    rows = command.read_report()
     assert list(rows) == list(originals)
-    pieces = read_pieces(originals)
-    for own in pieces.values():
-        own.sort(key=lambda piece: piece[0]["piece"])
-    return printed, rows, pieces
+    return printed, rows, read_pieces(originals)
 
 
 def run_with_cuts(rows, separator):
@@ -41,13 +33,6 @@ def run_with_cuts(rows, separator):
         writer.writeheader()
         writer.writerows(rows)
     return run("--cuts", "cuts.csv")
-
-
-def written(own):
-    return [
-        (place, tu.get("segtype"), [ElementTree.tostring(seg) for seg in tu.iter("seg")])
-        for place, tu in own
-    ]
 
 
 def wordings(own):
@@ -121,11 +106,9 @@ def check_deciding():
     assert printed.endswith(f"by hand: {len(decided)}\nDecisions not used: {len(unused)}\n")
 
 
-rejoin.prepare()
-drawing.WORDS += ["-", "'+'", "=A1", "'no'", "a;@b", "'90s"]  # The report puts a ' before some.
-archives = drawing.archives(rejoin.COUNT)
-for archive in archives:
-    pathlib.Path(archive.name).write_bytes(archive.bytes())
+count = int(sys.argv[1]) if len(sys.argv) > 1 else 2_500
+archives = drawing.archives(count, drawing.WORDS + FORMULAS)
+command.write_inputs(archives)
 originals = read_originals(archives, [], None)
 _, report, usual = run()
 check_accepting()

@@ -1,4 +1,4 @@
-"""Draws archives for rejoin.py, and gives each paragraph what the tool should make of it."""
+"""Draws archives for the scripts, and gives each paragraph what the tool should make of it."""
 import dataclasses
 import random
 from xml.sax.saxutils import escape
@@ -35,10 +35,10 @@ class Archive:
         return f'<tmx version="1.4">{self.header}<body>\n{units}</body></tmx>'.encode(self.encoding)
 
 
-def sentence():
+def sentence(vocabulary):
     if rng.random() < 0.2:
         return ["Keep", "this", "manual."]
-    return ["Then"] + rng.choices(WORDS, k=rng.randint(2, 20)) + ["end" + rng.choice("..?!")]
+    return ["Then"] + rng.choices(vocabulary, k=rng.randint(2, 20)) + ["end" + rng.choice("..?!")]
 
 
 def translated(words, language):
@@ -117,9 +117,9 @@ def stray_tag():
     ])
 
 
-def sentences_in(languages, size):
+def sentences_in(languages, size, vocabulary):
     """Returns each language's sentences, and the true pairs."""
-    original = [sentence() for _ in range(size)]
+    original = [sentence(vocabulary) for _ in range(size)]
     sides = {name: [translated(words, name) for words in original] for name in languages}
     pairs = [{language: sides[language][at] for language in languages} for at in range(size)]
     odd, roll = rng.choice(languages), rng.random()
@@ -129,7 +129,7 @@ def sentences_in(languages, size):
         joined = {language: pairs[at][language] + pairs[at + 1][language] for language in languages}
         pairs[at : at + 2] = [joined | {odd: sides[odd][at]}]
     elif roll < 0.2:
-        sides[odd], pairs = [sentence() for _ in range(rng.randint(0, 5))], None
+        sides[odd], pairs = [sentence(vocabulary) for _ in range(rng.randint(0, 5))], None
     return sides, pairs
 
 
@@ -173,9 +173,9 @@ def unit(sides, has_stray):
     return f"<tu{about}>{''.join(children)}</tu>\n"
 
 
-def paragraph(size):
+def paragraph(size, vocabulary):
     languages = rng.sample(list(LETTERS), rng.choices([1, 2, 3], [2, 96, 2])[0])
-    sides, pairs = sentences_in(languages, size)
+    sides, pairs = sentences_in(languages, size, vocabulary)
     has_stray = rng.choice(languages) if rng.random() < 0.03 else None
     obstacle = None
     if len(languages) != 2:
@@ -187,14 +187,14 @@ def paragraph(size):
     return Paragraph(unit(sides, has_stray), pairs, obstacle)
 
 
-def document(size):
+def document(size, vocabulary):
     """A whole document, stored as one paragraph."""
-    while (drawn := paragraph(size)).obstacle or not drawn.pairs:
+    while (drawn := paragraph(size, vocabulary)).obstacle or not drawn.pairs:
         pass
     return drawn
 
 
-def archives(count):
+def archives(count, vocabulary=WORDS):
     """Three archives that share this many paragraphs. Their headers name 1, 0 and 2 clients."""
     acme, bolt = prop("client", "Acme"), prop("x-client", "Bolt & Sons")
     headers = [
@@ -202,5 +202,6 @@ def archives(count):
         ("b.tmx", "utf-16", '<header srclang="de" datatype="html"/>'),
         ("c.tmx", "utf-8-sig", f"<header>{acme}{bolt}</header>"),
     ]
-    paragraphs = [paragraph(rng.randint(1, 6)) for _ in range(count - 1)] + [document(2_000)]
+    paragraphs = [paragraph(rng.randint(1, 6), vocabulary) for _ in range(count - 1)]
+    paragraphs.append(document(2_000, vocabulary))
     return [Archive(*header, paragraphs[at::3]) for at, header in enumerate(headers)]

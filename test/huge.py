@@ -32,8 +32,8 @@ steps = "".join(f"{number % 999}. Go\n" for number in range(200_000))
 check(steps, steps, "Sentence pairs from the rest: 1\n")
 notes = "".join(f"好。<hi>{number % 9}</hi>{number}个" for number in range(50_000))
 check(notes, notes, "Sentence pairs from the rest: 50001")
-marks = "One." + '<bpt i="1"/><hi>1</hi>' * 50_000 + " Two" + '<ept i="1"/>' * 50_000
-check(marks, marks, "Sentence pairs from the rest: 2")
+footnote_marks = "One." + '<bpt i="1"/><hi>1</hi>' * 50_000 + " Two" + '<ept i="1"/>' * 50_000
+check(footnote_marks, footnote_marks, "Sentence pairs from the rest: 2")
 strays = '<bpt i="1"/>a' * 50_000 + '<ept i="2"/>' * 50_000
 check(strays, strays, "Left whole and reported: 1")
 gap = "<ph/>" * 100_000

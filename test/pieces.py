@@ -38,7 +38,7 @@ def check_metadata(tu, origins):
 
 
 def read_pieces(originals):
-    """Returns each paragraph's places, with the entry that stands at each."""
+    """Returns each paragraph's places in order, with the entry that stands at each."""
     pieces, seen = collections.defaultdict(list), set()
     for tu in ElementTree.parse("out.tmx").iter("tu"):
         places = [json.loads(text) for text in properties(tu, "x-occurrence")]
@@ -52,7 +52,17 @@ def read_pieces(originals):
         check_metadata(tu, origins)
         for place in places:
             pieces[place["file"], place["paragraph"]].append((place, tu))
+    for own in pieces.values():
+        own.sort(key=lambda piece: piece[0]["piece"])
     return pieces
+
+
+def written(own):
+    """What stands at each of a paragraph's places, whatever it was combined with."""
+    return [
+        (place, tu.get("segtype"), [ElementTree.tostring(seg) for seg in tu.iter("seg")])
+        for place, tu in own
+    ]
 
 
 def check_places(original, own):

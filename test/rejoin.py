@@ -4,21 +4,15 @@
 They're read with Python's own XML, JSON and CSV parsers. An argument sets the number of paragraphs
 in each run.
 """
-import csv
-import json
-import os
-import pathlib
 import re
-import subprocess
 import sys
 import xml.etree.ElementTree as ElementTree
 
+import command
 import drawing
 from model import USUAL, names, properties, read_originals, sides
-from pieces import check_places, check_rejoins, read_pieces
+from pieces import check_places, check_rejoins, read_pieces, written
 from segs import runs, text_of
-
-COUNT = int(sys.argv[1]) if len(sys.argv) > 1 else 2_500
 
 
 def check_pairing(drawn, own):
@@ -61,35 +55,19 @@ def check_row(row, original, own):
     assert row["reason"] == original.drawn.obstacle if original.drawn.obstacle else row["reason"]
 
 
-def cuts(pieces):
-    """What stands at each place, whatever it was combined with."""
-    return {
-        json.dumps(place): (tu.get("segtype"), *map(ElementTree.tostring, tu.iter("seg")))
-        for own in pieces.values()
-        for place, tu in own
-    }
-
-
-def check_run(client_property=None, client=None, renamings={}):
-    archives = drawing.archives(COUNT)
-    for archive in archives:
-        pathlib.Path(archive.name).write_bytes(archive.bytes())
-    command = [os.environ["PROGRAM"], *(archive.name for archive in archives)]
-    command += "-a lists -o out.tmx -r report.csv".split()
-    command += ["--client-property", client_property] if client_property else []
-    command += ["--client", client] if client else []
-    options = [f"--rename-client={old}={new}" for old, new in renamings.items()]
-    printed = subprocess.run(command + options, check=True, capture_output=True, text=True).stderr
-    assert all(pathlib.Path(archive.name).read_bytes() == archive.bytes() for archive in archives)
+def check_run(count, client_property=None, client=None, renamings={}):
+    archives = drawing.archives(count)
+    command.write_inputs(archives)
+    options = ["--client-property", client_property] if client_property else []
+    options += ["--client", client] if client else []
+    renaming = [f"--rename-client={old}={new}" for old, new in renamings.items()]
+    printed = command.run(archives, *options, *renaming)
 
     kinds = [client_property] if client_property else []
     originals = read_originals(archives, kinds, client, renamings)
-    pieces, whole = read_pieces(originals), []
-    with open("report.csv", encoding="utf-8-sig", newline="") as file:
-        rows = [((row["file"], int(row["paragraph"])), row) for row in csv.DictReader(file)]
-    row_at = dict(rows)
+    pieces, report, whole = read_pieces(originals), command.read_report(), []
     for where, original in originals.items():
-        own = sorted(pieces[where], key=lambda piece: piece[0]["piece"])
+        own = pieces[where]
         try:
             assert own
             check_clients(original.drawn, kinds, renamings, own)
@@ -97,13 +75,13 @@ def check_run(client_property=None, client=None, renamings={}):
             check_rejoins(original, own)
             if own[0][1].get("segtype") == "paragraph":
                 whole.append(where)
-                check_row(row_at[where], original, own)
+                check_row(report[where], original, own)
             else:
                 check_pairing(original.drawn, own)
         except Exception:
             print(f"{where} came out wrong: {original.drawn.xml[:2000]}", file=sys.stderr)
             raise
-    assert [where for where, _ in rows] == whole
+    assert list(report) == whole
 
     # Of the paragraphs in two languages with no stray tag, a twentieth have a translation that's
     # unrelated or blank, and few others should stay whole. The long document isn't one of them.
@@ -112,23 +90,16 @@ def check_run(client_property=None, client=None, renamings={}):
     assert max(map(len, pieces.values())) >= 1_999
 
     if renamings:
-        count = sum(original.is_renamed for original in originals.values())
-        assert count and printed.endswith(f"Paragraphs with a renamed client: {count}\n")
-        subprocess.run(command, check=True, capture_output=True)
-        assert cuts(pieces) == cuts(read_pieces(read_originals(archives, kinds, client)))
+        renamed = sum(original.is_renamed for original in originals.values())
+        assert renamed and printed.endswith(f"Paragraphs with a renamed client: {renamed}\n")
+        command.run(archives, *options)
+        usual = read_pieces(read_originals(archives, kinds, client))
+        assert all(written(pieces[where]) == written(usual[where]) for where in originals)
 
 
-def prepare():
-    csv.field_size_limit(sys.maxsize)
-    os.makedirs("lists", exist_ok=True)
-    for name in ["en", "de", "fr"]:
-        pathlib.Path(f"lists/{name}.txt").write_text("Dr.\n")
-
-
-if __name__ == "__main__":
-    prepare()
-    check_run()
-    check_run(client="Acme")
-    check_run(client_property="x-owner", client=" Bolt & Sons\u00a0")
-    check_run(client="Cork", renamings={"acme": "Acme", "Cork": "Acme", "Nobody": "Dax"})
-    check_run(client_property="x-owner", renamings={"Acme": "Bolt & Sons", "Dax": "<D=x>"})
+count = int(sys.argv[1]) if len(sys.argv) > 1 else 2_500
+check_run(count)
+check_run(count, client="Acme")
+check_run(count, client_property="x-owner", client=" Bolt & Sons\u00a0")
+check_run(count, client="Cork", renamings={"acme": "Acme", "Cork": "Acme", "Nobody": "Dax"})
+check_run(count, client_property="x-owner", renamings={"Acme": "Bolt & Sons", "Dax": "<D=x>"})
